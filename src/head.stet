@@ -1,0 +1,15 @@
+// The dividing head, as the machinist describes it.
+
+// These are far beyond any real head. With `job.max_cuts`, they keep every position within an Int.
+pub const max_ratio = 10_000
+pub const max_holes = 10_000
+
+// The turns of the crank that turn the work once.
+pub type Ratio = Int where 1 <= it <= max_ratio
+
+// A ring is known by its number of holes.
+pub type Ring = Int where 1 <= it <= max_holes
+
+pub data Plate { rings: List<Ring> } where rings.size > 0
+
+pub data Head { ratio: Ratio, plates: List<Plate> } where plates.size > 0

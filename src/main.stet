@@ -1,0 +1,38 @@
+// The command line. This is the only module that reads or prints anything.
+import cli
+import io
+import system
+import ./head { Head, Ratio }
+import ./notation
+
+type Words = List<Text> where it.size > 0
+
+// Finds the crank turns and hole counts that divide a circle on a dividing head.
+data Options {
+  jobs: Words,  // divisions (57), an angle (12.5deg, 12d30m15s), or so many cuts of either (5x12d)
+  rings: Words,  // the rings of one plate, such as 15,16,17. Repeat it for each plate
+  ratio: Ratio = 40,  // turns of the crank for one turn of the work
+}
+
+Options is cli.Cli { jobs as "JOB", rings as "-r --rings HOLES" }
+
+type BadArgument { word: Text, problem: notation.Problem }
+
+fn parse_each<T>(words: [Text], parse: fn(Str) -> T fails notation.Problem) -> List<T> {
+  words.map(word => parse(word) catch problem { fail BadArgument { word, problem } })
+}
+
+fn run(options: Options) {
+  _ = Head { ratio: options.ratio, plates: parse_each(options.rings, notation.parse_plate) }
+  for job in parse_each(options.jobs, notation.parse_job) { Console.print("{job.cuts} cuts") }
+}
+
+fn main() -> u8 {
+  options = cli.read<Options>("crank") catch e { return cli.report(e) }
+  run(options) catch BadArgument { word, problem } {
+    message = "\"{word}\": {problem.message()}"
+    return io.report(2, "crank: {system.unquoted_line(message)}")
+  }
+
+  0
+}

@@ -1,0 +1,59 @@
+fn seconds_apart(seconds: Int, cuts: CutCount = 2) -> Job {
+  Job { cuts, part: seconds * 1_000_000_000_000, whole: finest_division }
+}
+
+test "a plate is a list of hole counts" {
+  expect parse_plate("15,16, 17") == Plate { rings: [15, 16, 17] }
+  expect parse_plate("1,10000") == Plate { rings: [1, 10_000] }
+  expect parse_plate(each("", "15,", "0", "-3", "10001", "1.5", "15 16")) fails :bad_ring
+}
+
+test "a bare number is a full set of divisions" {
+  expect parse_job("57") == Job { cuts: 57, part: 1, whole: 57 }
+  expect parse_job("1000000").cuts == 1_000_000
+}
+
+test "an angle can be written in several ways" {
+  written = each("12.5deg", "12.5d", "12.5°", "12d30m", "12°30'", "012D30M00S", "750m", "45000\"")
+  expect parse_job(written) == seconds_apart(45_000)
+}
+
+test "decimals are read exactly" {
+  expect parse_job("0.000000000001s").part == 1
+  expect parse_job("359d59m59.999999999999s").part == finest_division - 1
+}
+
+test "a number of cuts can come first" {
+  expect parse_job("5x57") == Job { cuts: 5, part: 1, whole: 57 }
+  expect parse_job("5X1d") == seconds_apart(3600, cuts: 5)
+}
+
+type Seconds = Int where 1 <= it < 360 * 3600
+
+test "any degrees, minutes and seconds are read" (seconds: Seconds) {
+  expect parse_job("{seconds / 3600}d{seconds / 60 % 60}m{seconds % 60}s") == seconds_apart(seconds)
+}
+
+test "a job that's unclear is refused" {
+  for text in ["", "12.5", "d", "-5d", "12d30", "30m12d", "1d1d", "1.5d30m", "1.d", "x5", "2x3x4"] {
+    expect parse_job(text) fails :bad_job
+  }
+}
+
+test "a number that's out of range is refused" {
+  for text in ["0", "1", "1000001", "99999999999999999999", "1x5d"] {
+    expect parse_job(text) fails :bad_count
+  }
+
+  for text in ["0d", "360d", "21600m", "9000000d", "99999999999999999999d"] {
+    expect parse_job(text) fails :angle_out_of_range
+  }
+
+  expect parse_job(each("1d60m", "1m60s")) fails :over_sixty
+  expect parse_job("1.0000000000001d") fails :too_precise
+}
+
+test "no text makes a reader panic" (text: Text) {
+  _ = parse_job(text) catch _ {}
+  _ = parse_plate(text) catch _ {}
+}
