@@ -20,6 +20,11 @@ pub fn Job.divisions(count: CutCount) -> Job {
 // Whether one more move after the last cut completes one turn, and so comes back to the first.
 pub fn Job.is_full_circle(self) -> Bool { i128(@cuts) * @part == @whole }
 
+// A full circle ends with a move back to the first cut, which shows up any miscount.
+pub fn Job.move_count(self) -> Int {
+  if @is_full_circle() { @cuts } else { @cuts - 1 }
+}
+
 expect Job { cuts: 12, part: 30, whole: 360 }.is_full_circle()
 expect not Job { cuts: 11, part: 30, whole: 360 }.is_full_circle()
 expect not Job { cuts: 24, part: 30, whole: 360 }.is_full_circle()

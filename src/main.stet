@@ -4,6 +4,7 @@ import io
 import system
 import ./head { Head, Ratio }
 import ./notation
+import ./report
 
 type Words = List<Text> where it.size > 0
 
@@ -23,8 +24,11 @@ fn parse_each<T>(words: [Text], parse: fn(Str) -> T fails notation.Problem) -> L
 }
 
 fn run(options: Options) {
-  _ = Head { ratio: options.ratio, plates: parse_each(options.rings, notation.parse_plate) }
-  for job in parse_each(options.jobs, notation.parse_job) { Console.print("{job.cuts} cuts") }
+  head = Head { ratio: options.ratio, plates: parse_each(options.rings, notation.parse_plate) }
+  for at, job in parse_each(options.jobs, notation.parse_job) {
+    if at > 0 { Console.print("") }
+    for line in report.lines(head, job) { Console.print(line) }
+  }
 }
 
 fn main() -> u8 {

@@ -24,3 +24,31 @@ test "it needs rings, a job and a real ratio" with scenarios {
     }
   })
 }
+
+test "divisions and an angle, each on one ring" with scenarios {
+  expected = """
+    3 divisions on a 40:1 head
+    Exact, with the crank pin in the 15-hole ring.
+
+        [ ] Crank forward until the work turns, and seat the pin. Mark that hole 0.
+    [ ] Cut 1 at 0°00'00.0"
+        [ ] Crank forward 13 turns + 5 holes, to hole 5
+    [ ] Cut 2 at 120°00'00.0"
+        [ ] Crank forward 13 turns + 5 holes, to hole 10
+    [ ] Cut 3 at 240°00'00.0"
+        [ ] Crank forward 13 turns + 5 holes, to hole 0
+    [ ] Check: the work has made exactly one turn, so cut 1 should line up again
+
+    2 cuts 18°40'00.0" apart on a 40:1 head
+    Exact, with the crank pin in the 27-hole ring.
+
+        [ ] Crank forward until the work turns, and seat the pin. Mark that hole 0.
+    [ ] Cut 1 at 0°00'00.0"
+        [ ] Crank forward 2 turns + 2 holes, to hole 2
+    [ ] Cut 2 at 18°40'00.0"
+
+    """
+  with_tool(() => {
+    expect run_command("-r 15,16 -r 27 3 18d40m") == CommandResult { stdout: expected }
+  })
+}

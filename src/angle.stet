@@ -1,0 +1,27 @@
+// Angles of the work. They're exact, and are only rounded as they're printed.
+
+// `part / whole` of a turn.
+pub data Angle { part: i128, whole: i128 } where whole > 0
+
+const tenths_per_turn = 360 * 3600 * 10
+
+// Rounds to tenths of a second.
+fn Angle.tenths(self) -> i128 {
+  @part.mul_div(tenths_per_turn, @whole, :half_up) else panic("no job has that many turns")
+}
+
+// Writes a place on the circle, leaving out any whole turns.
+pub fn Angle.position_text(self) -> Text {
+  format_tenths(Int(@tenths().floor_mod(tenths_per_turn)))
+}
+
+fn format_tenths(tenths: Int) -> Text {
+  degrees = tenths / 36_000
+  minutes = tenths / 600 % 60
+  seconds = tenths / 10 % 60
+  "{degrees}°{minutes.zero_pad(2)}'{seconds.zero_pad(2)}.{tenths % 10}\""
+}
+
+expect Angle { part: 1, whole: 7 }.position_text() == `51°25'42.9"`
+expect Angle { part: 5, whole: 4 }.position_text() == `90°00'00.0"`
+expect Angle { part: 999_999, whole: 360_000_000 }.position_text() == `1°00'00.0"`
