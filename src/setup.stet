@@ -1,0 +1,83 @@
+// The rings that a job uses, and how to move any distance on them.
+//
+// With two rings, the crank's pin steps around one. Then the plate, carrying the crank with it,
+// steps past the fixed back pin on the other. A *tick* is the smallest move that they can make
+// together. On rings of 18 and 20, it's 1/180 of a turn of the crank.
+import ./head { Ring, max_holes }
+
+// Holes on each ring, with whole turns counted as holes. Backward is negative.
+pub data Move { crank: Int, plate: Int }
+
+type TicksPerTurn = Int where 1 <= it <= max_holes * max_holes
+
+pub type Setup {
+  pub readonly crank_ring: Ring,
+  pub readonly plate_ring: Ring?,  // This is none if the plate stays locked.
+  pub readonly ticks_per_turn: TicksPerTurn,
+  pitches: Pitches,
+}
+  claim @pitches.fit(@crank_ring, @plate_ring else 1)
+  claim @ticks_per_turn == @crank_ring * @pitches.crank
+
+pub fn Setup.new(crank_ring: Ring, plate_ring: Ring? = none) -> Setup {
+  claim result.crank_ring == crank_ring and result.plate_ring == plate_ring
+
+  pitches = find_pitches(crank_ring, plate_ring else 1)
+  Setup { crank_ring, plate_ring, ticks_per_turn: crank_ring * pitches.crank, pitches }
+}
+
+// The places where the plate can stop. A locked plate has one.
+pub fn Setup.plate_stops(self) -> Ring { @plate_ring else 1 }
+
+// Whether `crank / crank_ring + plate / plate_ring` turns of the crank are `part / whole` turns.
+pub spec fn Setup.adds_up(self, crank: Int, plate: Int, part: Int, whole: Int) -> Bool {
+  (crank * @plate_stops() + plate * @crank_ring) * whole == part * @crank_ring * @plate_stops()
+}
+
+// Returns a move of that many ticks. Both parts go forward if they can, and otherwise the plate
+// goes back. Either way, the plate moves as little as it can.
+pub fn Setup.move(self, ticks: Size) -> Move {
+  claim @adds_up(result.crank, result.plate, ticks, @ticks_per_turn)
+  claim result.crank >= 0
+  claim if @plate_ring is none { result.plate == 0 }
+
+  repeated = Move { crank: ticks * @pitches.one_tick.crank, plate: ticks * @pitches.one_tick.plate }
+  forward = @pitches.shift_to_crank(repeated, repeated.plate.floor_div(@pitches.crank))
+  if forward.crank >= 0 { forward } else { @pitches.shift_to_crank(forward, 1) }
+}
+
+// The ticks from one hole to the next on each ring, and a move that makes a single tick.
+data Pitches { crank: Int, plate: Int, one_tick: Move }
+
+spec fn Pitches.fit(self, crank_ring: Int, plate_ring: Int) -> Bool {
+  0 <= @crank <= plate_ring
+    and 1 <= @plate <= crank_ring
+    and crank_ring * @crank == plate_ring * @plate
+    and @one_tick.crank * @crank + @one_tick.plate * @plate == 1
+}
+
+// Trades holes of the plate for the same distance on the crank, so many times.
+fn Pitches.shift_to_crank(self, move: Move, times: Int) -> Move {
+  Move { crank: move.crank + times * @plate, plate: move.plate - times * @crank }
+}
+
+// This is the extended Euclidean algorithm.
+fn find_pitches(crank_ring: Ring, plate_ring: Int) -> Pitches {
+  require 0 <= plate_ring <= max_holes
+  claim result.fit(crank_ring, plate_ring)
+
+  if plate_ring == 0 {
+    return Pitches { crank: 0, plate: 1, one_tick: Move { crank: 0, plate: 1 } }
+  }
+
+  quotient = crank_ring / plate_ring
+  rest = find_pitches(plate_ring, crank_ring % plate_ring)
+  Pitches {
+    crank: rest.plate,
+    plate: rest.crank + quotient * rest.plate,
+    one_tick: Move {
+      crank: rest.one_tick.plate - quotient * rest.one_tick.crank,
+      plate: rest.one_tick.crank,
+    },
+  }
+}
