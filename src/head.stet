@@ -10,6 +10,9 @@ pub type Ratio = Int where 1 <= it <= max_ratio
 // A ring is known by its number of holes.
 pub type Ring = Int where 1 <= it <= max_holes
 
+// How far the crank has to turn forward to take up the worm's slack, in degrees of the crank.
+pub type Slack = Int where 1 <= it <= 360 * max_ratio
+
 pub data Plate { rings: List<Ring> } where rings.size > 0
 
 pub data Head { ratio: Ratio, plates: List<Plate> } where plates.size > 0
