@@ -1,22 +1,53 @@
 // The steps that the machinist ticks off, in order.
 import ./angle { Angle }
-import ./head { Ring }
+import ./head { Ring, Slack }
+import ./motion { Motion, motions }
 import ./plan { Plan }
+import ./setup { Setup }
 
-pub fn lines(plan: Plan) -> List<Text> {
-  var steps: List<Text> = [
-    step("Crank forward until the work turns, and seat the pin. Mark that hole 0."),
-    arrival(plan, 0),
-  ]
-
-  var hole = 0
-  for at, holes in plan.moves() {
-    hole = (hole + holes) % plan.ring
-    steps.push(step("Crank forward {distance(holes, plan.ring)}, to hole {hole}"))
+pub fn lines(plan: Plan, slack: Slack) -> List<Text> {
+  var steps = preparation(plan.setup).map(action => step(action)), pins = Pins { setup: plan.setup }
+  steps.push(arrival(plan, 0))
+  for at, move in plan.moves() {
+    for motion in motions(move, plan.setup, slack) { steps.push(step(pins.follow(motion))) }
     steps.push(arrival(plan, at + 1))
   }
 
   steps
+}
+
+fn preparation(setup: Setup) -> List<Text> {
+  [
+    match setup.plate_ring {
+      none => "Lock the plate."
+      some(ring) => "Seat the back pin in the {ring}-hole ring. Mark that hole 0."
+    },
+    "Crank forward until the work turns, to take up the slack.",
+    "Go on to a hole of the {setup.crank_ring}-hole ring, and seat the crank pin. Mark that hole 0.",
+  ]
+}
+
+// The hole that each pin is in. Holes are numbered as the pin meets them on a forward motion.
+type Pins { setup: Setup, crank_hole: Int = 0, plate_hole: Int = 0 }
+
+// Makes the motion, and returns the instruction for it.
+fn Pins.follow(edit self, motion: Motion) -> Text {
+  match motion {
+    :crank_forward(holes) => "Crank {advance(edit @crank_hole, holes, @setup.crank_ring)}"
+    :plate_forward(holes) => @move_plate(holes)
+    :plate_back(holes) => @move_plate(-holes)
+    :plate_take_up(holes) => "{@move_plate(holes)}, to take up the slack"
+  }
+}
+
+fn Pins.move_plate(edit self, holes: Int) -> Text {
+  "Plate {advance(edit @plate_hole, holes, @setup.plate_stops())}"
+}
+
+fn advance(edit hole: Int, holes: Int, ring: Ring) -> Text {
+  hole = (hole + holes).floor_mod(ring)
+  direction = if holes < 0 { "back" } else { "forward" }
+  "{direction} {distance(holes.abs(), ring)}, to hole {hole}"
 }
 
 fn step(action: Str) -> Text { "    [ ] {action}" }

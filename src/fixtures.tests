@@ -1,14 +1,11 @@
 // Heads and jobs that several tests use.
-import ./head { Head, Plate }
+import ./head { Head, Plate, Ratio, Ring }
+
+pub fn head_with(plates: List<List<Ring>>, ratio: Ratio = 40) -> Head {
+  Head { ratio, slack: 90, plates: plates.map(rings => Plate { rings }) }
+}
 
 // The three plates that come with a Brown & Sharpe head.
 pub fn brown_and_sharpe() -> Head {
-  Head {
-    ratio: 40,
-    plates: [
-      Plate { rings: [15, 16, 17, 18, 19, 20] },
-      Plate { rings: [21, 23, 27, 29, 31, 33] },
-      Plate { rings: [37, 39, 41, 43, 47, 49] },
-    ],
-  }
+  head_with([[15, 16, 17, 18, 19, 20], [21, 23, 27, 29, 31, 33], [37, 39, 41, 43, 47, 49]])
 }

@@ -15,4 +15,4 @@ pub type Slack = Int where 1 <= it <= 360 * max_ratio
 
 pub data Plate { rings: List<Ring> } where rings.size > 0
 
-pub data Head { ratio: Ratio, plates: List<Plate> } where plates.size > 0
+pub data Head { ratio: Ratio, slack: Slack, plates: List<Plate> } where plates.size > 0

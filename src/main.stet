@@ -2,7 +2,7 @@
 import cli
 import io
 import system
-import ./head { Head, Ratio }
+import ./head { Head, Ratio, Slack }
 import ./notation
 import ./report
 
@@ -13,9 +13,12 @@ data Options {
   jobs: Words,  // divisions (57), an angle (12.5deg, 12d30m15s), or so many cuts of either (5x12d)
   rings: Words,  // the rings of one plate, such as 15,16,17. Repeat it for each plate
   ratio: Ratio = 40,  // turns of the crank for one turn of the work
+  slack: Slack = 90,  // how far a backward move overshoots, in degrees of the crank
 }
 
-Options is cli.Cli { jobs as "JOB", rings as "-r --rings HOLES" }
+Options is cli.Cli {
+  jobs as "JOB", rings as "-r --rings HOLES", slack as "--slack DEGREES"
+}
 
 type BadArgument { word: Text, problem: notation.Problem }
 
@@ -24,7 +27,8 @@ fn parse_each<T>(words: [Text], parse: fn(Str) -> T fails notation.Problem) -> L
 }
 
 fn run(options: Options) {
-  head = Head { ratio: options.ratio, plates: parse_each(options.rings, notation.parse_plate) }
+  plates = parse_each(options.rings, notation.parse_plate)
+  head = Head { ratio: options.ratio, slack: options.slack, plates }
   for at, job in parse_each(options.jobs, notation.parse_job) {
     if at > 0 { Console.print("") }
     for line in report.lines(head, job) { Console.print(line) }

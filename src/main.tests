@@ -30,7 +30,9 @@ test "divisions and an angle, each on one ring" with scenarios {
     3 divisions on a 40:1 head
     Exact, with the crank pin in the 15-hole ring.
 
-        [ ] Crank forward until the work turns, and seat the pin. Mark that hole 0.
+        [ ] Lock the plate.
+        [ ] Crank forward until the work turns, to take up the slack.
+        [ ] Go on to a hole of the 15-hole ring, and seat the crank pin. Mark that hole 0.
     [ ] Cut 1 at 0°00'00.0"
         [ ] Crank forward 13 turns + 5 holes, to hole 5
     [ ] Cut 2 at 120°00'00.0"
@@ -42,7 +44,9 @@ test "divisions and an angle, each on one ring" with scenarios {
     2 cuts 18°40'00.0" apart on a 40:1 head
     Exact, with the crank pin in the 27-hole ring.
 
-        [ ] Crank forward until the work turns, and seat the pin. Mark that hole 0.
+        [ ] Lock the plate.
+        [ ] Crank forward until the work turns, to take up the slack.
+        [ ] Go on to a hole of the 27-hole ring, and seat the crank pin. Mark that hole 0.
     [ ] Cut 1 at 0°00'00.0"
         [ ] Crank forward 2 turns + 2 holes, to hole 2
     [ ] Cut 2 at 18°40'00.0"
@@ -50,5 +54,29 @@ test "divisions and an angle, each on one ring" with scenarios {
     """
   with_tool(() => {
     expect run_command("-r 15,16 -r 27 3 18d40m") == CommandResult { stdout: expected }
+  })
+}
+
+test "two rings, with a backward move" with scenarios {
+  expected = """
+    3 cuts 5°13'02.6" apart on a 40:1 head
+    Exact, with the crank pin in the 33-hole ring and the back pin in the 23-hole ring.
+
+        [ ] Seat the back pin in the 23-hole ring. Mark that hole 0.
+        [ ] Crank forward until the work turns, to take up the slack.
+        [ ] Go on to a hole of the 33-hole ring, and seat the crank pin. Mark that hole 0.
+    [ ] Cut 1 at 0°00'00.0"
+        [ ] Crank forward 22 holes, to hole 22
+        [ ] Plate back 5 holes, to hole 18
+        [ ] Plate forward 3 holes, to hole 21, to take up the slack
+    [ ] Cut 2 at 5°13'02.6"
+        [ ] Crank forward 22 holes, to hole 11
+        [ ] Plate back 5 holes, to hole 16
+        [ ] Plate forward 3 holes, to hole 19, to take up the slack
+    [ ] Cut 3 at 10°26'05.2"
+
+    """
+  with_tool(() => {
+    expect run_command("-r 23,33 --slack 45 3x69") == CommandResult { stdout: expected }
   })
 }

@@ -1,17 +1,18 @@
-// Where each cut of a job falls on a chosen ring, and the moves between the cuts.
-import ./head { Ratio, Ring }
+// Where each cut of a job falls on the chosen rings, and the moves between the cuts.
+import ./head { Ratio }
 import ./job { Job }
+import ./setup { Move, Setup }
 
-pub data Plan { job: Job, ratio: Ratio, ring: Ring }
+pub data Plan { job: Job, ratio: Ratio, setup: Setup }
 
-// The holes from one cut to the next, times `job.whole`.
-fn Plan.spacing(self) -> i128 { i128(@job.part) * @ratio * @ring }
+// The ticks from one cut to the next, times `job.whole`.
+fn Plan.spacing(self) -> i128 { i128(@job.part) * @ratio * @setup.ticks_per_turn }
 
 pub fn Plan.is_exact(self) -> Bool { @spacing() % @job.whole == 0 }
 
-// Returns the holes to move after each cut.
-pub fn Plan.moves(self) -> List<Int> {
+// Returns the move after each cut.
+pub fn Plan.moves(self) -> List<Move> {
   require @is_exact()
 
-  List.filled(@job.move_count(), Int(@spacing() / @job.whole))
+  List.filled(@job.move_count(), @setup.move(Int(@spacing() / @job.whole)))
 }

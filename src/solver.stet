@@ -2,10 +2,44 @@
 import ./head { Head }
 import ./job { Job }
 import ./plan { Plan }
+import ./setup { Setup }
 
-// Returns the exact plan with the fewest holes to count.
 pub fn solve(head: Head, job: Job) -> Plan? {
-  rings = head.plates.flat_map(plate => plate.rings)
-  plans = rings.map(ring => Plan { job, ratio: head.ratio, ring })
-  plans.filter(plan => plan.is_exact()).min_by(plan => plan.ring)
+  plans = owned_setups(head).map(setup => Plan { job, ratio: head.ratio, setup })
+  exact = plans.filter(plan => plan.is_exact())
+  easiest(exact.filter(plan => plan.setup.plate_ring is none)) else easiest(exact)
+}
+
+// Each ring alone, and each two rings of a plate, both ways around.
+fn owned_setups(head: Head) -> List<Setup> {
+  var setups = List<Setup>()
+  for plate in head.plates {
+    for crank_ring in plate.rings {
+      setups.push(Setup(crank_ring))
+      for plate_ring in plate.rings {
+        if plate_ring != crank_ring { setups.push(Setup(crank_ring, plate_ring)) }
+      }
+    }
+  }
+
+  setups
+}
+
+fn easiest(plans: [Plan]) -> Plan? { plans.min_by(effort) }
+
+// What makes a plan tiresome, worst first. The rings settle ties, so that the order in which they
+// were listed doesn't matter.
+data Effort { backward_moves: Int, holes_to_count: Int, plate_stops: Int, crank_ring: Int }
+
+Effort is Ordered
+
+fn effort(plan: Plan) -> Effort {
+  moves = plan.moves()
+  crank_ring = plan.setup.crank_ring
+  Effort {
+    backward_moves: moves.count(move => move.plate < 0),
+    holes_to_count: moves.sum(move => move.crank % crank_ring + move.plate.abs()),
+    plate_stops: plan.setup.plate_stops(),
+    crank_ring,
+  }
 }
