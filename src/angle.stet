@@ -5,6 +5,11 @@ pub data Angle { part: i128, whole: i128 } where whole > 0
 
 const tenths_per_turn = 360 * 3600 * 10
 
+pub fn Angle.is_less_than(self, other: Angle) -> Bool {
+  // Dividing first keeps the product within an i128, and rounding down can't change the answer.
+  (@part.mul_div(other.whole, @whole, :floor) else panic("errors are under a turn")) < other.part
+}
+
 // Rounds to tenths of a second.
 fn Angle.tenths(self) -> i128 {
   @part.mul_div(tenths_per_turn, @whole, :half_up) else panic("no job has that many turns")
@@ -13,6 +18,13 @@ fn Angle.tenths(self) -> i128 {
 // Writes a place on the circle, leaving out any whole turns.
 pub fn Angle.position_text(self) -> Text {
   format_tenths(Int(@tenths().floor_mod(tenths_per_turn)))
+}
+
+// Writes the size of an error, which is never rounded to nothing.
+pub fn Angle.size_text(self) -> Text {
+  tenths = Int(@tenths().abs())
+  if tenths == 0 { return `under 0.1"` }
+  format_tenths(tenths).trim_prefix("0°").trim_prefix("00'").trim_prefix("0")
 }
 
 fn format_tenths(tenths: Int) -> Text {
@@ -25,3 +37,7 @@ fn format_tenths(tenths: Int) -> Text {
 expect Angle { part: 1, whole: 7 }.position_text() == `51°25'42.9"`
 expect Angle { part: 5, whole: 4 }.position_text() == `90°00'00.0"`
 expect Angle { part: 999_999, whole: 360_000_000 }.position_text() == `1°00'00.0"`
+expect Angle { part: 1, whole: 360 }.size_text() == `1°00'00.0"`
+expect Angle { part: -65, whole: 360 * 3600 }.size_text() == `1'05.0"`
+expect Angle { part: 3, whole: tenths_per_turn }.size_text() == `0.3"`
+expect Angle { part: 1, whole: 1_000_000_000 }.size_text() == `under 0.1"`

@@ -9,7 +9,12 @@ pub fn lines(plan: Plan, slack: Slack) -> List<Text> {
   var steps = preparation(plan.setup).map(action => step(action)), pins = Pins { setup: plan.setup }
   steps.push(arrival(plan, 0))
   for at, move in plan.moves() {
-    for motion in motions(move, plan.setup, slack) { steps.push(step(pins.follow(motion))) }
+    needed = motions(move, plan.setup, slack)
+    if needed.is_empty() {
+      steps.push(step("Don't move. The next cut falls on the one before."))
+    }
+
+    for motion in needed { steps.push(step(pins.follow(motion))) }
     steps.push(arrival(plan, at + 1))
   }
 
@@ -59,7 +64,13 @@ fn arrival(plan: Plan, moves: Int) -> Text {
   }
 
   wanted = Angle { part: i128(moves) * plan.job.part, whole: plan.job.whole }
-  "[ ] Cut {moves + 1} at {wanted.position_text()}"
+  "[ ] Cut {moves + 1} at {wanted.position_text()}{describe_error(plan.error(moves))}"
+}
+
+fn describe_error(error: Angle) -> Text {
+  if error.part == 0 { return "" }
+  side = if error.part > 0 { "past" } else { "short" }
+  " ({error.size_text()} {side})"
 }
 
 fn distance(holes: Int, ring: Ring) -> Text {

@@ -80,3 +80,35 @@ test "two rings, with a backward move" with scenarios {
     expect run_command("-r 23,33 --slack 45 3x69") == CommandResult { stdout: expected }
   })
 }
+
+test "an approximation gives each cut's error" with scenarios {
+  expected = """
+    3 divisions on a 40:1 head
+    Approximate, with the crank pin in the 20-hole ring.
+    The worst cut is 9'00.0" from its true place.
+    The moves differ, so that errors don't build up. Read each one.
+
+        [ ] Lock the plate.
+        [ ] Crank forward until the work turns, to take up the slack.
+        [ ] Go on to a hole of the 20-hole ring, and seat the crank pin. Mark that hole 0.
+    [ ] Cut 1 at 0°00'00.0"
+        [ ] Crank forward 13 turns + 7 holes, to hole 7
+    [ ] Cut 2 at 120°00'00.0" (9'00.0" past)
+        [ ] Crank forward 13 turns + 6 holes, to hole 13
+    [ ] Cut 3 at 240°00'00.0" (9'00.0" short)
+        [ ] Crank forward 13 turns + 7 holes, to hole 0
+    [ ] Check: the work has made exactly one turn, so cut 1 should line up again
+
+    """
+  with_tool(() => {
+    expect run_command("-r 16 -r 20 3") == CommandResult { stdout: expected }
+  })
+}
+
+test "cuts that fall in the same place get a warning" with scenarios {
+  with_tool(() => {
+    printed = run_command("-r 4 --ratio 1 5").stdout
+    expect printed.contains("Warning: these rings are so coarse")
+    expect printed.count("Don't move.") == 1
+  })
+}

@@ -4,10 +4,12 @@ import ./job { Job }
 import ./plan { Plan }
 import ./setup { Setup }
 
-pub fn solve(head: Head, job: Job) -> Plan? {
+pub fn solve(head: Head, job: Job) -> Plan {
   plans = owned_setups(head).map(setup => Plan { job, ratio: head.ratio, setup })
   exact = plans.filter(plan => plan.is_exact())
-  easiest(exact.filter(plan => plan.setup.plate_ring is none)) else easiest(exact)
+  best = if exact.is_empty() { closest(plans) } else { exact }
+  on_one_ring = best.filter(plan => plan.setup.plate_ring is none)
+  easiest(if on_one_ring.is_empty() { best } else { on_one_ring })
 }
 
 // Each ring alone, and each two rings of a plate, both ways around.
@@ -25,7 +27,25 @@ fn owned_setups(head: Head) -> List<Setup> {
   setups
 }
 
-fn easiest(plans: [Plan]) -> Plan? { plans.min_by(effort) }
+// Returns the plans that share the smallest worst error.
+fn closest(plans: [Plan]) -> List<Plan> {
+  require not plans.is_empty()
+
+  var best = List<Plan>(), least = plans[0].worst_error()
+  for plan in plans {
+    worst = plan.worst_error()
+    if worst.is_less_than(least) {
+      best = [plan]
+      least = worst
+    } else if not least.is_less_than(worst) {
+      best.push(plan)
+    }
+  }
+
+  best
+}
+
+fn easiest(plans: [Plan]) -> Plan { plans.min_by(effort) else panic("every head has a ring") }
 
 // What makes a plan tiresome, worst first. The rings settle ties, so that the order in which they
 // were listed doesn't matter.
