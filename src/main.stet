@@ -2,7 +2,7 @@
 import cli
 import io
 import system
-import ./head { Head, Ratio, Slack }
+import ./head { Head, Ratio, Ring, Slack }
 import ./notation
 import ./report
 
@@ -14,6 +14,7 @@ data Options {
   rings: Words,  // the rings of one plate, such as 15,16,17. Repeat it for each plate
   ratio: Ratio = 40,  // turns of the crank for one turn of the work
   slack: Slack = 90,  // how far a backward move overshoots, in degrees of the crank
+  largest_ring: Ring = 200,  // the most holes that you could drill in a new ring
 }
 
 Options is cli.Cli {
@@ -31,7 +32,7 @@ fn run(options: Options) {
   head = Head { ratio: options.ratio, slack: options.slack, plates }
   for at, job in parse_each(options.jobs, notation.parse_job) {
     if at > 0 { Console.print("") }
-    for line in report.lines(head, job) { Console.print(line) }
+    for line in report.lines(head, job, options.largest_ring) { Console.print(line) }
   }
 }
 

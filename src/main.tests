@@ -87,6 +87,7 @@ test "an approximation gives each cut's error" with scenarios {
     Approximate, with the crank pin in the 20-hole ring.
     The worst cut is 9'00.0" from its true place.
     The moves differ, so that errors don't build up. Read each one.
+    Ring worth making: 3 holes. It would be exact.
 
         [ ] Lock the plate.
         [ ] Crank forward until the work turns, to take up the slack.
@@ -110,5 +111,16 @@ test "cuts that fall in the same place get a warning" with scenarios {
     printed = run_command("-r 4 --ratio 1 5").stdout
     expect printed.contains("Warning: these rings are so coarse")
     expect printed.count("Don't move.") == 1
+  })
+}
+
+test "advice when an exact ring is too large to make" with scenarios {
+  with_tool(() => {
+    expect run_command("-r 47,49 251").stdout.lines()[4..6] == [
+      "Ring worth making: 200 holes, on the same plate as your 49-hole ring.",
+      `It would bring the worst error down to 1.6". An exact ring would need 251 holes.`,
+    ]
+    expect run_command("-r 47,49 --largest-ring 40 251").stdout.lines()[4..6]
+      == ["No new ring of up to 40 holes gets closer.", "An exact ring would need 251 holes."]
   })
 }

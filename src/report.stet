@@ -1,19 +1,21 @@
 // All that's printed for one job: the method, and then the checklist.
+import ./advice
 import ./angle { Angle }
 import ./checklist
-import ./head { Head }
+import ./head { Head, Ring }
 import ./job { Job }
 import ./plan { Plan }
 import ./setup { Move, Setup }
 import ./solver
 
-pub fn lines(head: Head, job: Job) -> List<Text> {
+pub fn lines(head: Head, job: Job, largest_ring: Ring) -> List<Text> {
   plan = solver.solve(head, job)
   var summary: List<Text> = ["{describe_job(job)} on a {head.ratio}:1 head"]
   if plan.is_exact() {
     summary.push("Exact, with {describe_setup(plan.setup)}.")
   } else {
     summary += describe_approximation(plan)
+    summary += describe_advice(head, plan, largest_ring)
   }
 
   summary.push("")
@@ -36,6 +38,22 @@ fn describe_approximation(plan: Plan) -> List<Text> {
   }
 
   summary
+}
+
+fn describe_advice(head: Head, plan: Plan, largest_ring: Ring) -> List<Text> {
+  exact_ring = "An exact ring would need {advice.holes_for_exact(plan).with_commas()} holes."
+  better = advice.ring_worth_making(head, plan, largest_ring)
+    else return ["No new ring of up to {largest_ring.with_noun("hole")} gets closer.", exact_ring]
+
+  ring = "Ring worth making: {describe_new_ring(better.setup)}."
+  if better.is_exact() { return ["{ring} It would be exact."] }
+  [ring, "It would bring the worst error down to {better.worst_error().size_text()}. {exact_ring}"]
+}
+
+fn describe_new_ring(setup: Setup) -> Text {
+  holes = setup.crank_ring.with_noun("hole")
+  partner = setup.plate_ring else return holes
+  "{holes}, on the same plate as your {partner}-hole ring"
 }
 
 fn describe_job(job: Job) -> Text {

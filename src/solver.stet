@@ -28,7 +28,7 @@ fn owned_setups(head: Head) -> List<Setup> {
 }
 
 // Returns the plans that share the smallest worst error.
-fn closest(plans: [Plan]) -> List<Plan> {
+pub fn closest(plans: [Plan]) -> List<Plan> {
   require not plans.is_empty()
 
   var best = List<Plan>(), least = plans[0].worst_error()
