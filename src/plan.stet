@@ -5,6 +5,8 @@ import ./head { Ratio }
 import ./job { Job }
 import ./setup { Move, Setup }
 
+part plan_lemmas
+
 pub data Plan { job: Job, ratio: Ratio, setup: Setup }
 
 // The ticks from the first cut to the true place of this one, times `job.whole`.
@@ -14,7 +16,11 @@ pub fn Plan.is_exact(self) -> Bool { @target(1) % @job.whole == 0 }
 
 // The tick that's nearest a cut's true place. It's measured from the first cut and not from the one
 // before, so no cut inherits another's error.
-fn Plan.stop(self, cut: Int) -> Int { Int((2 * @target(cut) + @job.whole) / (2 * @job.whole)) }
+fn Plan.stop(self, cut: Int) -> Int {
+  claim result == @nearest_tick(cut)
+
+  Int((2 * @target(cut) + @job.whole) / (2 * @job.whole))
+}
 
 // The ticks by which a cut is past its true place, times `job.whole`.
 fn Plan.miss(self, cut: Int) -> i128 { i128(@stop(cut)) * @job.whole - @target(cut) }
@@ -35,7 +41,50 @@ pub fn Plan.worst_error(self) -> Angle {
 
 // Returns the move after each cut.
 pub fn Plan.moves(self) -> List<Move> {
+  claim result.size == @job.move_count()
+
+  // A full set of divisions totals `ratio` turns of the crank, which is one turn of the work.
+  claim if @job.is_full_circle() {
+    @setup.adds_up(crank_total(result), plate_total(result), @ratio, 1)
+  }
+
+  // Errors never build up: no holes are nearer to a cut than those that the moves lead to.
+  claim every cut in 0..=result.size {
+    @is_nearest(cut, crank_total(result[..cut]), plate_total(result[..cut]))
+  }
+
   var moves = List<Move>()
-  for cut in 0..@job.move_count() { moves.push(@setup.move(@stop(cut + 1) - @stop(cut))) }
+  for cut in 0..@job.move_count() {
+    invariant moves.size == cut
+    invariant every done in 0..=cut { @ticks_after(moves[..done]) == @nearest_tick(done) }
+
+    moves.push(@setup.move(@stop(cut + 1) - @stop(cut)))
+  }
+
+  prove every cut in 0..=moves.size {
+    @is_nearest(cut, crank_total(moves[..cut]), plate_total(moves[..cut]))
+  } by {
+    nearest_tick_is_nearest(self, cut, crank_total(moves[..cut]), plate_total(moves[..cut]))
+  }
+
+  proof circle_closes(self, crank_total(moves), plate_total(moves))
+
   moves
+}
+
+spec fn crank_total(moves: [Move]) -> Int { moves.sum(move => move.crank) }
+spec fn plate_total(moves: [Move]) -> Int { moves.sum(move => move.plate) }
+
+// How far these holes are from a cut's true place, in turns of the crank, times `job.whole` and the
+// sizes of both rings. It doesn't mention ticks, so it can't share a mistake about them.
+spec fn Plan.gap(self, cut: Int, crank: Int, plate: Int) -> Int {
+  reached = (crank * @setup.plate_stops() + plate * @setup.crank_ring) * @job.whole
+  wanted = cut * @job.part * @ratio * @setup.crank_ring * @setup.plate_stops()
+  max(reached - wanted, wanted - reached)
+}
+
+spec fn Plan.is_nearest(self, cut: Int, crank: Int, plate: Int) -> Bool {
+  every other_crank: Int, other_plate: Int {
+    @gap(cut, crank, plate) <= @gap(cut, other_crank, other_plate)
+  }
 }

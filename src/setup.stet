@@ -34,10 +34,26 @@ pub spec fn Setup.adds_up(self, crank: Int, plate: Int, part: Int, whole: Int) -
   (crank * @plate_stops() + plate * @crank_ring) * whole == part * @crank_ring * @plate_stops()
 }
 
+// A tick is this many parts of a turn of the crank, out of `crank_ring * plate_stops()`.
+pub spec fn Setup.tick_size(self) -> Int {
+  claim @plate_stops() == result * @pitches.crank and @crank_ring == result * @pitches.plate
+  claim result > 0 and @crank_ring * @plate_stops() == result * @ticks_per_turn
+
+  @pitches.one_tick.crank * @plate_stops() + @pitches.one_tick.plate * @crank_ring
+}
+
+// Any holes at all come to a whole number of ticks.
+pub spec fn Setup.ticks_in(self, crank: Int, plate: Int) -> Int {
+  claim crank * @plate_stops() + plate * @crank_ring == result * @tick_size()
+
+  crank * @pitches.crank + plate * @pitches.plate
+}
+
 // Returns a move of that many ticks. Both parts go forward if they can, and otherwise the plate
 // goes back. Either way, the plate moves as little as it can.
 pub fn Setup.move(self, ticks: Size) -> Move {
   claim @adds_up(result.crank, result.plate, ticks, @ticks_per_turn)
+  claim @ticks_in(result.crank, result.plate) == ticks
   claim result.crank >= 0
   claim if @plate_ring is none { result.plate == 0 }
 

@@ -1,0 +1,62 @@
+// The steps of the proofs in plan.stet. They carry facts about ticks over to facts about holes.
+part of plan
+
+spec fn Plan.ticks_after(self, moves: [Move]) -> Int {
+  @setup.ticks_in(crank_total(moves), plate_total(moves))
+}
+
+spec fn Plan.nearest_tick(self, cut: Int) -> Int {
+  (2 * @job.part * @ratio * @setup.ticks_per_turn * cut + @job.whole) / (2 * @job.whole)
+}
+
+// The same as `gap`, but in ticks, times `job.whole`.
+spec fn Plan.tick_gap(self, cut: Int, tick: Int) -> Int {
+  past = tick * @job.whole - @job.part * @ratio * @setup.ticks_per_turn * cut
+  max(past, -past)
+}
+
+proof fn gaps_agree(plan: Plan, cut: Int, crank: Int, plate: Int) {
+  claim plan.gap(cut, crank, plate)
+    == plan.tick_gap(cut, plan.setup.ticks_in(crank, plate)) * plan.setup.tick_size()
+
+  Plan { job, ratio, setup } = plan
+  past = setup.ticks_in(crank, plate) * job.whole - job.part * ratio * setup.ticks_per_turn * cut
+  reached = (crank * setup.plate_stops() + plate * setup.crank_ring) * job.whole
+  wanted = cut * job.part * ratio * setup.crank_ring * setup.plate_stops()
+  prove reached - wanted == past * setup.tick_size()
+  size_scales(past, setup.tick_size())
+}
+
+proof fn size_scales(distance: Int, factor: Int) {
+  require factor > 0
+  claim max(distance * factor, -(distance * factor)) == max(distance, -distance) * factor
+}
+
+proof fn no_tick_is_nearer(plan: Plan, cut: Int, tick: Int) {
+  require cut >= 0
+  claim plan.tick_gap(cut, plan.nearest_tick(cut)) <= plan.tick_gap(cut, tick)
+}
+
+proof fn nearest_tick_is_nearest(plan: Plan, cut: Int, crank: Int, plate: Int) {
+  require cut >= 0, plan.setup.ticks_in(crank, plate) == plan.nearest_tick(cut)
+  claim plan.is_nearest(cut, crank, plate)
+
+  gaps_agree(plan, cut, crank, plate)
+  prove every other_crank: Int, other_plate: Int {
+    plan.gap(cut, crank, plate) <= plan.gap(cut, other_crank, other_plate)
+  } by {
+    gaps_agree(plan, cut, other_crank, other_plate)
+    no_tick_is_nearer(plan, cut, plan.setup.ticks_in(other_crank, other_plate))
+  }
+}
+
+proof fn circle_closes(plan: Plan, crank: Int, plate: Int) {
+  claim if plan.job.is_full_circle()
+      and plan.setup.ticks_in(crank, plate) == plan.nearest_tick(plan.job.cuts) {
+    plan.setup.adds_up(crank, plate, plan.ratio, 1)
+  }
+
+  prove if plan.job.is_full_circle() {
+    plan.nearest_tick(plan.job.cuts) == plan.ratio * plan.setup.ticks_per_turn
+  }
+}
