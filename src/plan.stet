@@ -12,7 +12,11 @@ pub data Plan { job: Job, ratio: Ratio, setup: Setup }
 // The ticks from the first cut to the true place of this one, times `job.whole`.
 fn Plan.target(self, cut: Int) -> i128 { i128(@job.part) * @ratio * @setup.ticks_per_turn * cut }
 
-pub fn Plan.is_exact(self) -> Bool { @target(1) % @job.whole == 0 }
+pub fn Plan.is_exact(self) -> Bool {
+  claim result == @has_whole_ticks()
+
+  @target(1) % @job.whole == 0
+}
 
 // The tick that's nearest a cut's true place. It's measured from the first cut and not from the one
 // before, so no cut inherits another's error.
@@ -53,6 +57,13 @@ pub fn Plan.moves(self) -> List<Move> {
     @is_nearest(cut, crank_total(result[..cut]), plate_total(result[..cut]))
   }
 
+  // A plan that's called exact puts every cut in its true place.
+  claim if @is_exact() {
+    every cut in 0..=result.size {
+      @gap(cut, crank_total(result[..cut]), plate_total(result[..cut])) == 0
+    }
+  }
+
   var moves = List<Move>()
   for cut in 0..@job.move_count() {
     invariant moves.size == cut
@@ -63,6 +74,9 @@ pub fn Plan.moves(self) -> List<Move> {
 
   prove every cut in 0..=moves.size {
     @is_nearest(cut, crank_total(moves[..cut]), plate_total(moves[..cut]))
+      and if @has_whole_ticks() {
+        @gap(cut, crank_total(moves[..cut]), plate_total(moves[..cut])) == 0
+      }
   } by {
     nearest_tick_is_nearest(self, cut, crank_total(moves[..cut]), plate_total(moves[..cut]))
   }
@@ -87,4 +101,18 @@ spec fn Plan.is_nearest(self, cut: Int, crank: Int, plate: Int) -> Bool {
   every other_crank: Int, other_plate: Int {
     @gap(cut, crank, plate) <= @gap(cut, other_crank, other_plate)
   }
+}
+
+// Whether the cuts are a whole number of ticks apart.
+pub spec fn Plan.has_whole_ticks(self) -> Bool {
+  @job.part * @ratio * @setup.ticks_per_turn % @job.whole == 0
+}
+
+// If any holes at all make the spacing, forward or backward, the plan counts as exact.
+pub proof fn exact_holes_are_found(plan: Plan, crank: Int, plate: Int) {
+  claim if plan.setup.adds_up(crank, plate, plan.job.part * plan.ratio, plan.job.whole) {
+    plan.has_whole_ticks()
+  }
+
+  gaps_agree(plan, 1, crank, plate)
 }

@@ -40,7 +40,13 @@ proof fn no_tick_is_nearer(plan: Plan, cut: Int, tick: Int) {
 proof fn nearest_tick_is_nearest(plan: Plan, cut: Int, crank: Int, plate: Int) {
   require cut >= 0, plan.setup.ticks_in(crank, plate) == plan.nearest_tick(cut)
   claim plan.is_nearest(cut, crank, plate)
+  claim if plan.has_whole_ticks() { plan.gap(cut, crank, plate) == 0 }
 
+  no_tick_is_nearer(
+    plan,
+    cut,
+    plan.job.part * plan.ratio * plan.setup.ticks_per_turn / plan.job.whole * cut,
+  )
   gaps_agree(plan, cut, crank, plate)
   prove every other_crank: Int, other_plate: Int {
     plan.gap(cut, crank, plate) <= plan.gap(cut, other_crank, other_plate)

@@ -1,11 +1,31 @@
 // Chooses the rings for a job.
-import ./head { Head }
+import ./head { Head, Ring }
 import ./job { Job }
-import ./plan { Plan }
+import ./plan { Plan, exact_holes_are_found }
 import ./setup { Setup }
 
 pub fn solve(head: Head, job: Job) -> Plan {
+  claim result.job == job and result.ratio == head.ratio and is_owned(result.setup, head)
+
+  // If any holes on two rings of a plate make the spacing, the answer is exact.
+  claim every plate in head.plates, first in plate.rings, second in plate.rings {
+    if first != second and can_be_exact(head, job, first, second) { result.is_exact() }
+  }
+
+  // If one ring will do, the answer is exact on one ring.
+  claim every plate in head.plates, ring in plate.rings {
+    if can_be_exact(head, job, ring, 1) { result.is_exact() and result.setup.plate_ring is none }
+  }
+
   plans = owned_setups(head).map(setup => Plan { job, ratio: head.ratio, setup })
+  prove every plan in plans {
+    if can_be_exact(head, job, plan.setup.crank_ring, plan.setup.plate_stops()) {
+      plan.has_whole_ticks()
+    }
+  } by {
+    counts_as_exact(head, plan)
+  }
+
   exact = plans.filter(plan => plan.is_exact())
   best = if exact.is_empty() { closest(plans) } else { exact }
   on_one_ring = best.filter(plan => plan.setup.plate_ring is none)
@@ -14,6 +34,12 @@ pub fn solve(head: Head, job: Job) -> Plan {
 
 // Each ring alone, and each two rings of a plate, both ways around.
 fn owned_setups(head: Head) -> List<Setup> {
+  claim every setup in result { is_owned(setup, head) }
+  claim every plate in head.plates, ring in plate.rings { includes(result, ring, none) }
+  claim every plate in head.plates, first in plate.rings, second in plate.rings {
+    if first != second { includes(result, first, second) }
+  }
+
   var setups = List<Setup>()
   for plate in head.plates {
     for crank_ring in plate.rings {
@@ -30,6 +56,7 @@ fn owned_setups(head: Head) -> List<Setup> {
 // Returns the plans that share the smallest worst error.
 pub fn closest(plans: [Plan]) -> List<Plan> {
   require not plans.is_empty()
+  claim every plan in result { plans.has(plan) }
 
   var best = List<Plan>(), least = plans[0].worst_error()
   for plan in plans {
@@ -45,7 +72,11 @@ pub fn closest(plans: [Plan]) -> List<Plan> {
   best
 }
 
-fn easiest(plans: [Plan]) -> Plan { plans.min_by(effort) else panic("every head has a ring") }
+fn easiest(plans: [Plan]) -> Plan {
+  claim plans.has(result)
+
+  plans.min_by(effort) else panic("every head has a ring")
+}
 
 // What makes a plan tiresome, worst first. The rings settle ties, so that the order in which they
 // were listed doesn't matter.
@@ -61,5 +92,41 @@ fn effort(plan: Plan) -> Effort {
     holes_to_count: moves.sum(move => move.crank % crank_ring + move.plate.abs()),
     plate_stops: plan.setup.plate_stops(),
     crank_ring,
+  }
+}
+
+// Whether one of the head's plates has all of the setup's rings.
+spec fn is_owned(setup: Setup, head: Head) -> Bool {
+  any plate in head.plates {
+    plate.rings.has(setup.crank_ring)
+      and if setup.plate_ring is some(ring) { plate.rings.has(ring) }
+  }
+}
+
+// Whether some `a / first + b / second` turns of the crank are the job's spacing.
+spec fn can_be_exact(head: Head, job: Job, first: Int, second: Int) -> Bool {
+  any a: Int, b: Int {
+    (a * second + b * first) * job.whole == job.part * head.ratio * first * second
+  }
+}
+
+spec fn includes(setups: [Setup], crank_ring: Ring, plate_ring: Ring?) -> Bool {
+  any setup in setups {
+    setup.crank_ring == crank_ring and setup.plate_ring == plate_ring
+  }
+}
+
+proof fn counts_as_exact(head: Head, plan: Plan) {
+  require plan.ratio == head.ratio
+  claim if can_be_exact(head, plan.job, plan.setup.crank_ring, plan.setup.plate_stops()) {
+    plan.has_whole_ticks()
+  }
+
+  prove every a: Int, b: Int {
+    if plan.setup.adds_up(a, b, plan.job.part * plan.ratio, plan.job.whole) {
+      plan.has_whole_ticks()
+    }
+  } by {
+    exact_holes_are_found(plan, a, b)
   }
 }
