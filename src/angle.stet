@@ -5,7 +5,17 @@ pub data Angle { part: i128, whole: i128 } where whole > 0
 
 const tenths_per_turn = 360 * 3600 * 10
 
+pub spec fn Angle.is_at_most(self, other: Angle) -> Bool {
+  @part * other.whole <= other.part * @whole
+}
+
+pub proof fn order_is_transitive(a: Angle, b: Angle, c: Angle) {
+  claim if a.is_at_most(b) and b.is_at_most(c) { a.is_at_most(c) }
+}
+
 pub fn Angle.is_less_than(self, other: Angle) -> Bool {
+  claim result == not other.is_at_most(self)
+
   // Dividing first keeps the product within an i128, and rounding down can't change the answer.
   (@part.mul_div(other.whole, @whole, :floor) else panic("errors are under a turn")) < other.part
 }

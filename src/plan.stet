@@ -38,8 +38,17 @@ pub fn Plan.error(self, cut: Int) -> Angle { @miss_as_angle(@miss(cut)) }
 
 // How far the worst cut is from its true place.
 pub fn Plan.worst_error(self) -> Angle {
+  claim never panics
+  claim result.whole == @job.whole * @ratio * @setup.ticks_per_turn
+  claim @is_worst_gap(result.part, @job.cuts)
+
   var worst: i128 = 0
-  for cut in 0..@job.cuts { worst = max(worst, @miss(cut).abs()) }
+  for cut in 1..@job.cuts {
+    invariant @is_worst_gap(worst, cut)
+
+    worst = max(worst, @miss(cut).abs())
+  }
+
   @miss_as_angle(worst)
 }
 
@@ -101,6 +110,12 @@ spec fn Plan.is_nearest(self, cut: Int, crank: Int, plate: Int) -> Bool {
   every other_crank: Int, other_plate: Int {
     @gap(cut, crank, plate) <= @gap(cut, other_crank, other_plate)
   }
+}
+
+// Whether `worst` is the furthest that any of the first `cuts` cuts is from its true place.
+spec fn Plan.is_worst_gap(self, worst: Int, cuts: Int) -> Bool {
+  (every cut in 0..cuts { @tick_gap(cut, @nearest_tick(cut)) <= worst })
+    and any cut in 0..cuts { @tick_gap(cut, @nearest_tick(cut)) == worst }
 }
 
 // Whether the cuts are a whole number of ticks apart.

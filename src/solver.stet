@@ -1,4 +1,5 @@
 // Chooses the rings for a job.
+import ./angle { order_is_transitive }
 import ./head { Head, Ring }
 import ./job { Job }
 import ./plan { Plan, exact_holes_are_found }
@@ -17,13 +18,39 @@ pub fn solve(head: Head, job: Job) -> Plan {
     if can_be_exact(head, job, ring, 1) { result.is_exact() and result.setup.plate_ring is none }
   }
 
-  plans = owned_setups(head).map(setup => Plan { job, ratio: head.ratio, setup })
+  // No other choice of rings is closer than an approximate answer.
+  claim if not result.is_exact() {
+    every setup in owned_setups(head) {
+      result.worst_error().is_at_most(Plan { job, ratio: head.ratio, setup }.worst_error())
+    }
+  }
+
+  setups = owned_setups(head)
+  plans = setups.map(setup => Plan { job, ratio: head.ratio, setup })
+  prove every setup in setups { plans.has(Plan { job, ratio: head.ratio, setup }) }
   prove every plan in plans {
     if can_be_exact(head, job, plan.setup.crank_ring, plan.setup.plate_stops()) {
       plan.has_whole_ticks()
     }
   } by {
     counts_as_exact(head, plan)
+  }
+
+  preferred(plans)
+}
+
+// Exact comes before approximate, then closer before further, then one ring before two.
+fn preferred(plans: [Plan]) -> Plan {
+  claim plans.has(result)
+  claim every plan in plans {
+    if plan.has_whole_ticks() {
+      result.has_whole_ticks()
+        and if plan.setup.plate_ring is none { result.setup.plate_ring is none }
+    }
+  }
+
+  claim if not result.has_whole_ticks() {
+    every plan in plans { result.worst_error().is_at_most(plan.worst_error()) }
   }
 
   exact = plans.filter(plan => plan.is_exact())
@@ -57,16 +84,32 @@ fn owned_setups(head: Head) -> List<Setup> {
 pub fn closest(plans: [Plan]) -> List<Plan> {
   require not plans.is_empty()
   claim every plan in result { plans.has(plan) }
+  claim every plan in result, other in plans { plan.worst_error().is_at_most(other.worst_error()) }
 
   var best = List<Plan>(), least = plans[0].worst_error()
-  for plan in plans {
+  for at, plan in plans {
+    invariant every kept in best { plans.has(kept) and kept.worst_error().is_at_most(least) }
+    invariant every other in plans[..at] { least.is_at_most(other.worst_error()) }
+
     worst = plan.worst_error()
+    prove every other in plans[..at] {
+      if worst.is_at_most(least) { worst.is_at_most(other.worst_error()) }
+    } by {
+      order_is_transitive(worst, least, other.worst_error())
+    }
+
     if worst.is_less_than(least) {
       best = [plan]
       least = worst
     } else if not least.is_less_than(worst) {
       best.push(plan)
     }
+  }
+
+  prove every plan in best, other in plans {
+    plan.worst_error().is_at_most(other.worst_error())
+  } by {
+    order_is_transitive(plan.worst_error(), least, other.worst_error())
   }
 
   best
