@@ -1,0 +1,16 @@
+#!/bin/sh
+# Runs the largest numbers that the built program, $PROGRAM, accepts.
+set -eu
+
+"$PROGRAM" -r 9999,10000 --ratio 10000 --largest-ring 3 1000000x359d59m59.123456789011s > out
+grep -q '^Approximate' out
+test "$(grep -c '^\[ \] Cut' out)" = 1000000
+
+# The holes of a million approximate divisions add up to one turn of the work.
+"$PROGRAM" -r 9973 --ratio 9999 --largest-ring 3 1000000 > out
+holes=$(awk '/Crank forward [0-9]+ holes/ { total += $5 } END { print total }' out)
+test "$holes" = $((9999 * 9973))
+
+"$PROGRAM" -r 37,39,41,43,47,49 --largest-ring 10000 9973 100x12.3456789d > out
+grep -q 'Ring worth making: 9,973 holes. It would be exact.' out
+grep -q 'An exact ring would need 10,000,000 holes.' out
