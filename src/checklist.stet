@@ -25,7 +25,8 @@ fn preparation(setup: Setup) -> List<Text> {
   [
     match setup.plate_ring {
       none => "Lock the plate."
-      some(ring) => "Seat the back pin in the {ring}-hole ring. Mark that hole 0."
+      some(ring) =>
+        "Unlock the plate, and seat the back pin in the {ring}-hole ring. Mark that hole 0."
     },
     "Crank forward until the work turns, to take up the slack.",
     "Go on to a hole of the {setup.crank_ring}-hole ring, and seat the crank pin. Mark that hole 0.",

@@ -61,8 +61,9 @@ test "two rings, with a backward move" with scenarios {
   expected = """
     3 cuts 5°13'02.6" apart on a 40:1 head
     Exact, with the crank pin in the 33-hole ring and the back pin in the 23-hole ring.
+    To move the plate, pull the back pin and leave the crank pin seated.
 
-        [ ] Seat the back pin in the 23-hole ring. Mark that hole 0.
+        [ ] Unlock the plate, and seat the back pin in the 23-hole ring. Mark that hole 0.
         [ ] Crank forward until the work turns, to take up the slack.
         [ ] Go on to a hole of the 33-hole ring, and seat the crank pin. Mark that hole 0.
     [ ] Cut 1 at 0°00'00.0"

@@ -18,6 +18,10 @@ pub fn lines(head: Head, job: Job, largest_ring: Ring) -> List<Text> {
     summary += describe_advice(head, plan, largest_ring)
   }
 
+  if plan.setup.plate_ring is not none {
+    summary.push("To move the plate, pull the back pin and leave the crank pin seated.")
+  }
+
   summary.push("")
   summary + checklist.lines(plan, head.slack)
 }
