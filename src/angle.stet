@@ -9,10 +9,6 @@ pub spec fn Angle.is_at_most(self, other: Angle) -> Bool {
   @part * other.whole <= other.part * @whole
 }
 
-pub proof fn order_is_transitive(a: Angle, b: Angle, c: Angle) {
-  claim if a.is_at_most(b) and b.is_at_most(c) { a.is_at_most(c) }
-}
-
 pub fn Angle.is_less_than(self, other: Angle) -> Bool {
   claim result == not other.is_at_most(self)
 

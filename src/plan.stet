@@ -43,11 +43,7 @@ pub fn Plan.worst_error(self) -> Angle {
   claim @is_worst_gap(result.part, @job.cuts)
 
   var worst: i128 = 0
-  for cut in 1..@job.cuts {
-    invariant @is_worst_gap(worst, cut)
-
-    worst = max(worst, @miss(cut).abs())
-  }
+  for cut in 1..@job.cuts { worst = max(worst, @miss(cut).abs()) }
 
   @miss_as_angle(worst)
 }

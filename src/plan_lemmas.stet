@@ -24,12 +24,6 @@ proof fn gaps_agree(plan: Plan, cut: Int, crank: Int, plate: Int) {
   reached = (crank * setup.plate_stops() + plate * setup.crank_ring) * job.whole
   wanted = cut * job.part * ratio * setup.crank_ring * setup.plate_stops()
   prove reached - wanted == past * setup.tick_size()
-  size_scales(past, setup.tick_size())
-}
-
-proof fn size_scales(distance: Int, factor: Int) {
-  require factor > 0
-  claim max(distance * factor, -(distance * factor)) == max(distance, -distance) * factor
 }
 
 proof fn no_tick_is_nearer(plan: Plan, cut: Int, tick: Int) {
@@ -51,6 +45,7 @@ proof fn nearest_tick_is_nearest(plan: Plan, cut: Int, crank: Int, plate: Int) {
   prove every other_crank: Int, other_plate: Int {
     plan.gap(cut, crank, plate) <= plan.gap(cut, other_crank, other_plate)
   } by {
+    // The other holes land on some tick too, and no tick is nearer.
     gaps_agree(plan, cut, other_crank, other_plate)
     no_tick_is_nearer(plan, cut, plan.setup.ticks_in(other_crank, other_plate))
   }

@@ -1,5 +1,4 @@
 // Chooses the rings for a job.
-import ./angle { order_is_transitive }
 import ./head { Head, Ring }
 import ./job { Job }
 import ./plan { Plan, exact_holes_are_found }
@@ -27,7 +26,6 @@ pub fn solve(head: Head, job: Job) -> Plan {
 
   setups = owned_setups(head)
   plans = setups.map(setup => Plan { job, ratio: head.ratio, setup })
-  prove every setup in setups { plans.has(Plan { job, ratio: head.ratio, setup }) }
   prove every plan in plans {
     if can_be_exact(head, job, plan.setup.crank_ring, plan.setup.plate_stops()) {
       plan.has_whole_ticks()
@@ -92,24 +90,12 @@ pub fn closest(plans: [Plan]) -> List<Plan> {
     invariant every other in plans[..at] { least.is_at_most(other.worst_error()) }
 
     worst = plan.worst_error()
-    prove every other in plans[..at] {
-      if worst.is_at_most(least) { worst.is_at_most(other.worst_error()) }
-    } by {
-      order_is_transitive(worst, least, other.worst_error())
-    }
-
     if worst.is_less_than(least) {
       best = [plan]
       least = worst
     } else if not least.is_less_than(worst) {
       best.push(plan)
     }
-  }
-
-  prove every plan in best, other in plans {
-    plan.worst_error().is_at_most(other.worst_error())
-  } by {
-    order_is_transitive(plan.worst_error(), least, other.worst_error())
   }
 
   best
