@@ -17,3 +17,20 @@
 5. I'm only told to use rings that I own, and two rings only if they're on the same plate.
 6. When nothing is exact, no other choice of my rings has a smaller worst error.
 7. A ring that I'm told to make does what's promised of it.
+
+## Other rules
+- Among equally close choices, one ring beats two. Then come the fewest backward moves, the fewest
+  holes to count and the smallest rings. The order in which rings are listed doesn't matter.
+- Only the plate ever goes backward, and only when the move can't be made forward on those rings.
+- The first cut is the datum. A later cut that's halfway between two stops goes to the later one.
+- A full circle ends with a move back to cut 1, as a check on the counting. Cuts that come to exactly
+  one turn, such as `12x30deg`, are a full circle too.
+- Cuts may go on past one turn. Their angles are printed without the whole turns.
+- If the rings are so coarse that a cut falls on the one before, the checklist comes with a warning.
+- The ring worth making is the smallest that's exact alone, or else the smallest that's exact beside
+  an owned ring, or else the one that gets closest. None is suggested if none gets closer.
+- Angles and errors are those of the work, to a tenth of a second. An error never prints as zero.
+- The slack is rounded up to a whole hole.
+- To keep the arithmetic exact, a ring or a ratio is at most 10,000, a job has 2 to 1,000,000 cuts,
+  and an angle is over 0 and under 360 degrees, with at most 12 decimal places on its last part.
+- If any argument is bad, no job is printed.

@@ -1,3 +1,75 @@
 # crank
 
-Finds the crank turns and hole counts that divide a circle on a dividing head.
+Finds the crank turns and hole counts that divide a circle on a dividing head, and prints a
+checklist for every cut. It uses one ring if that's exact, and otherwise two rings of the same plate
+(compound indexing). If nothing is exact, it gives the closest approximation, each cut's error, and
+a ring worth making.
+
+## Running it
+
+Build it with `stet build -o tmp/crank`. Then list your rings, with one `-r` for each plate, and one
+or more jobs. This asks for the first two cuts of 69 divisions:
+
+    $ tmp/crank -r 15,16,17,18,19,20 -r 21,23,27,29,31,33 2x69
+    2 cuts 5°13'02.6" apart on a 40:1 head
+    Exact, with the crank pin in the 21-hole ring and the back pin in the 23-hole ring.
+    To move the plate, pull the back pin and leave the crank pin seated.
+
+        [ ] Unlock the plate, and seat the back pin in the 23-hole ring. Mark that hole 0.
+        [ ] Crank forward until the work turns, to take up the slack.
+        [ ] Go on to a hole of the 21-hole ring, and seat the crank pin. Mark that hole 0.
+    [ ] Cut 1 at 0°00'00.0"
+        [ ] Crank forward 14 holes, to hole 14
+        [ ] Plate back 8 holes, to hole 15
+        [ ] Plate forward 6 holes, to hole 21, to take up the slack
+    [ ] Cut 2 at 5°13'02.6"
+
+Forward is the same way around for the crank and the plate. Don't count the hole that a pin is
+leaving. Holes are numbered from your mark, in the order that the pin meets them going forward.
+
+These rings can't make 127 divisions exactly:
+
+    $ tmp/crank -r 37,39,41,43,47,49 127 | head -5
+    127 divisions on a 40:1 head
+    Approximate, with the crank pin in the 49-hole ring and the back pin in the 47-hole ring.
+    The worst cut is 7.0" from its true place.
+    The moves differ, so that errors don't build up. Read each one.
+    Ring worth making: 127 holes. It would be exact.
+
+| Job | Meaning |
+|-|-|
+| `57` | a full circle of 57 divisions |
+| `12.5deg`, `12d30m15s`, `"12°30'"` | two cuts, that far apart |
+| `5x12.5deg`, `5x57` | five cuts at that spacing |
+
+| Option | Meaning |
+|-|-|
+| `-r 15,16,17` | the rings of one plate. If your head has no back pin, give each ring its own `-r` |
+| `--ratio 90` | turns of the crank for one turn of the work (40 by default) |
+| `--slack 45` | how far a backward move overshoots, in degrees of the crank (90). It has to be at least your worm's backlash |
+| `--largest-ring 100` | the most holes that you could drill in a new ring (200) |
+
+It exits with 0 for an exact or an approximate answer, and with 2 for a bad argument.
+
+## What's proved
+
+These hold for every answer that it works out:
+
+- If your rings can make the spacing exactly, the answer is exact. If one ring can, it uses one.
+- It only uses rings that you own, and two rings only if they're on the same plate.
+- An exact answer puts every cut in its true place.
+- The moves for a full set of divisions total exactly one turn, even when they're approximate.
+- Errors never build up: no holes of the chosen rings are nearer to any cut's true place.
+- No other choice of your rings has a smaller worst error than an approximate answer.
+- A backward motion is followed by a forward one of at least the slack, and the move still ends
+  where it should.
+- A suggested ring is no larger than you can drill, and makes the worst error smaller.
+
+## What's only tested
+
+Reading the arguments, and turning the moves into printed words, hole numbers and angles, are only
+tested. A model machinist follows the printed page on a head with backlash, and is compared with a
+search of every hole. Also only tested: that the suggested ring is the best one and is paired with a
+ring that you own, the holes that an exact ring would need, and the choice among equally close rings.
+
+Overflow is checked at run time, and test/largest.sh runs the largest numbers that are accepted.
