@@ -50,7 +50,8 @@ pub fn Plan.worst_error(self) -> Angle {
 
 // Returns the move after each cut.
 pub fn Plan.moves(self) -> List<Move> {
-  claim result.size == @job.move_count()
+  // Every cut is reached.
+  claim result.size == @job.move_count() and result.size >= @job.cuts - 1
 
   // A full set of divisions totals `ratio` turns of the crank, which is one turn of the work.
   claim if @job.is_full_circle() {
