@@ -1,0 +1,171 @@
+// A model machinist reads the printed page and follows it on a head whose worm has slack. What
+// happens is compared with a search of every hole. None of this uses the program's arithmetic.
+import ./head { Head, Ring }
+import ./job { Job }
+
+fn integers_in(line: Str) -> List<Int> {
+  var spaced = ""
+  for char in line.replace(",", "").chars {
+    spaced.push_char(if char.is_digit() { char } else { ' ' })
+  }
+
+  spaced.words().map(word => word.to_int() else panic("a printed number fits an Int"))
+}
+
+// Reads an angle such as 1°02'03.4" or 3.4", in tenths of a second.
+fn tenths_in(text: Str) -> Int {
+  numbers = integers_in(text)
+  var seconds = 0
+  for number in numbers[..numbers.size - 1] { seconds = seconds * 60 + number }
+  seconds * 10 + numbers[numbers.size - 1]
+}
+
+const tenths_per_turn = 12_960_000
+
+fn nearest_tenth(part: i128, whole: i128) -> i128 {
+  (2 * part * tenths_per_turn + whole) / (2 * whole)
+}
+
+fn is_place(part: i128, whole: i128, text: Str) -> Bool {
+  tenths_in(text) == nearest_tenth(part, whole) % tenths_per_turn
+}
+
+// An error never prints as zero.
+fn is_error(part: i128, whole: i128, text: Str) -> Bool {
+  tenths = nearest_tenth(part, whole)
+  if text.contains(`under 0.1"`) { tenths == 0 } else { tenths > 0 and tenths_in(text) == tenths }
+}
+
+// Distances are in 1 / (crank_ring * plate_ring) of a turn of the crank.
+type Machine {
+  crank_ring: Int,
+  plate_ring: Int,
+  slack_degrees: Int,
+  crank_holes: Int = 0,
+  plate_holes: Int = 0,
+  work: Int = 0,
+}
+
+fn Machine.worm(self) -> Int { @crank_holes * @plate_ring + @plate_holes * @crank_ring }
+
+// Follows a line such as "Plate back 1 turn + 5 holes, to hole 18".
+fn Machine.obey(edit self, line: Str) {
+  (motion, some(landing)) = line.cut(',') else panic("a motion says where it ends")
+  is_crank = motion.contains("Crank")
+  ring = if is_crank { @crank_ring } else { @plate_ring }
+  edit total = if is_crank { @crank_holes } else { @plate_holes }
+  for term in motion.split('+') {
+    holes = integers_in(term)[0] * if term.contains("turn") { ring } else { 1 }
+    total += if motion.contains("back") { -holes } else { holes }
+  }
+
+  expect integers_in(landing) == [total.floor_mod(ring)]
+
+  // The worm pushes the work forward at once, but crosses the slack before it pulls it back.
+  slack = (@slack_degrees * @crank_ring * @plate_ring).ceil_div(360)
+  @work = @work.clamp(@worm(), @worm() + slack)
+}
+
+fn follow_checklist(page: [Text], head: Head, job: Job, take machine: Machine) {
+  turn = head.ratio * machine.crank_ring * machine.plate_ring
+  var cuts = 0
+  for line in page {
+    if line.contains(", to hole") { machine.obey(line) }
+    if not line.starts_with("[ ] Cut") { continue }
+
+    place = line.strip_prefix("[ ] Cut {cuts + 1} at ") else panic("the cuts are in order")
+    (wanted, error) = place.cut('(')
+    expect is_place(i128(cuts) * job.part, job.whole, wanted)
+    expect machine.work == machine.worm()
+
+    miss = i128(machine.work) * job.whole - i128(cuts) * job.part * turn
+    expect 2 * miss.abs() <= i128(job.whole) * machine.crank_ring.gcd(machine.plate_ring)
+    expect (error is none) == (miss == 0)
+    if error is some(text) {
+      expect is_error(miss.abs(), i128(job.whole) * turn, text)
+      expect text.contains("past") == (miss > 0)
+    }
+
+    cuts += 1
+  }
+
+  expect cuts == job.cuts
+  closes = i128(job.cuts) * job.part == job.whole
+  expect page[page.size - 1].starts_with("[ ] Check") == closes
+  if closes { expect machine.work == turn }
+}
+
+// A worst error of `size / crank_turn` turns of the crank, times the job's `whole`.
+data Worst { size: i128, crank_turn: Int }
+
+fn Worst.is_less(self, other: Worst) -> Bool { @size * other.crank_turn < other.size * @crank_turn }
+
+fn Worst.is_printed_as(self, head: Head, job: Job, text: Str) -> Bool {
+  is_error(@size, i128(job.whole) * head.ratio * @crank_turn, text)
+}
+
+// The worst error when each cut uses the best of every pair of holes.
+fn least_error(head: Head, job: Job, first: Int, second: Int) -> Worst {
+  crank_turn = first * second
+  var is_stop = List.filled(crank_turn, false)
+  for a in 0..first {
+    for b in 0..second { is_stop[(a * second + b * first) % crank_turn] = true }
+  }
+
+  var size: i128 = 0
+  for cut in 0..job.cuts {
+    wanted = i128(cut) * job.part * head.ratio * crank_turn
+    var before = Int(wanted / job.whole), after = before + 1
+    while not is_stop[before % crank_turn] { before -= 1 }
+    while not is_stop[after % crank_turn] { after += 1 }
+    size = max(size, min(wanted - i128(before) * job.whole, i128(after) * job.whole - wanted))
+  }
+
+  Worst { size, crank_turn }
+}
+
+fn check_advice(page: [Text], head: Head, job: Job, current: Worst, largest_ring: Ring) {
+  owned = head.plates.flat_map(plate => plate.rings)
+  var best = current
+  if page.find_where(line => line.starts_with("Ring worth making")) is some(at) {
+    rings = integers_in(page[at])
+    expect rings[0] <= largest_ring and rings[1..].all(ring => owned.has(ring))
+    best = least_error(head, job, rings[0], rings.get(1) else 1)
+    expect best.is_less(current)
+    expect page[at].ends_with("It would be exact.") == (best.size == 0)
+    if best.size > 0 {
+      expect best.is_printed_as(head, job, page[at + 1].cut_text(". An exact").0)
+    }
+  }
+
+  for ring in 1..=largest_ring {
+    for partner in owned {
+      expect not least_error(head, job, ring, partner).is_less(best)
+    }
+  }
+}
+
+pub fn check_page(page: [Text], head: Head, job: Job, largest_ring: Ring) {
+  rings = integers_in(page[1])
+  expect head.plates.any(plate => rings.all(ring => plate.rings.has(ring)))
+
+  crank_ring = rings[0]
+  plate_ring = rings.get(1) else 1
+  follow_checklist(page, head, job, Machine { crank_ring, plate_ring, slack_degrees: head.slack })
+
+  error = least_error(head, job, crank_ring, plate_ring)
+  for plate in head.plates {
+    for first in plate.rings {
+      if rings.size == 2 { expect error.is_less(least_error(head, job, first, 1)) }
+      for second in plate.rings {
+        expect not least_error(head, job, first, second).is_less(error)
+      }
+    }
+  }
+
+  expect page[1].starts_with("Exact") == (error.size == 0)
+  if error.size > 0 {
+    expect error.is_printed_as(head, job, page[2])
+    check_advice(page, head, job, error, largest_ring)
+  }
+}
