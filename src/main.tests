@@ -1,5 +1,9 @@
 // These tests run the real main on a simulated machine.
 import server/scenarios { CommandResult, run_command }
+import ./fixtures { brown_and_sharpe }
+import ./job { Job }
+import ./machinist
+import ./typing { Shop, TypedJob }
 
 fn with_tool(scene: fn()) { scenarios.run(main, autostart: false, scene) }
 
@@ -123,5 +127,38 @@ test "advice when an exact ring is too large to make" with scenarios {
     ]
     expect run_command("-r 47,49 --largest-ring 40 251").stdout.lines()[4..6]
       == ["No new ring of up to 40 holes gets closer.", "An exact ring would need 251 holes."]
+  })
+}
+
+// Returns the lines that a command prints, which has to succeed.
+fn page_for(arguments: Str) -> List<Text> {
+  outcome = run_command(arguments)
+  expect outcome.exit_code == 0 and outcome.stderr == ""
+  outcome.stdout.lines().map(line => "{line}")
+}
+
+// Quotes a word, so that the signs for minutes and seconds reach the program.
+fn quoted(word: Str) -> Text { "'" + word.replace("'", `'"'"'`) + "'" }
+
+test "a machinist can follow the page for any typed job" (shop: Shop, typed: TypedJob)
+    with scenarios {
+  arguments = "{shop.words()} {quoted(typed.word())}"
+  with_tool(() => match typed.meaning() {
+    some(job) => machinist.check_page(page_for(arguments), shop.head(), job, shop.largest_ring)
+    none => { expect run_command(arguments).exit_code == 2 }
+  })
+}
+
+test "the defaults are a 40:1 head, 90 degrees of slack and new rings of up to 200" with scenarios {
+  rings = "-r 15,16,17,18,19,20 -r 21,23,27,29,31,33 -r 37,39,41,43,47,49"
+  (word, job) = each(
+    ("69", Job { cuts: 69, part: 1, whole: 69 }),
+    ("199", Job { cuts: 199, part: 1, whole: 199 }),
+    ("3x201", Job { cuts: 3, part: 1, whole: 201 }),
+    ("9x12d34m56.7s", Job { cuts: 9, part: 452_967, whole: 12_960_000 }),
+  )
+
+  with_tool(() => {
+    machinist.check_page(page_for("{rings} {word}"), brown_and_sharpe(), job, largest_ring: 200)
   })
 }

@@ -1,3 +1,5 @@
+import ./typing { TypedJob }
+
 fn seconds_apart(seconds: Int, cuts: CutCount = 2) -> Job {
   Job { cuts, part: seconds * 1_000_000_000_000, whole: finest_division }
 }
@@ -32,6 +34,17 @@ type Seconds = Int where 1 <= it < 360 * 3600
 
 test "any degrees, minutes and seconds are read" (seconds: Seconds) {
   expect parse_job("{seconds / 3600}d{seconds / 60 % 60}m{seconds % 60}s") == seconds_apart(seconds)
+}
+
+test "any typed job is read as what it means" (typed: TypedJob) {
+  meant = typed.meaning() else {
+    expect parse_job(typed.word()) fails :angle_out_of_range
+    return
+  }
+
+  job = parse_job(typed.word())
+  expect job.cuts == meant.cuts
+  expect i128(job.part) * meant.whole == i128(meant.part) * job.whole
 }
 
 test "a job that's unclear is refused" {

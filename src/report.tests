@@ -1,6 +1,7 @@
-import ./fixtures { brown_and_sharpe, head_with }
+import ./fixtures { brown_and_sharpe }
 import ./job { finest_division }
 import ./machinist
+import ./typing { Shop }
 
 fn check_page(head: Head, job: Job, largest_ring: Ring) {
   machinist.check_page(lines(head, job, largest_ring), head, job, largest_ring)
@@ -15,22 +16,13 @@ test "every division up to 400 on the Brown & Sharpe plates" {
 
 type Small = Int where 1 <= it <= 30
 type Medium = Int where 1 <= it <= 400
-type SmallPlate = List<Small> where 1 <= it.size <= 4
-type SmallPlates = List<SmallPlate> where 1 <= it.size <= 3
-
-data Shop { plates: SmallPlates, ratio: Small, slack: Medium, largest_ring: Small }
-
-fn Shop.check(self, job: Job) {
-  plates = @plates.map(rings => rings.map(ring => Ring(ring)))
-  check_page(Head { ..head_with(plates, @ratio), slack: @slack }, job, @largest_ring)
-}
 
 test "any divisions in any small shop" (shop: Shop, more_cuts: Medium) {
-  shop.check(Job.divisions(1 + more_cuts))
+  check_page(shop.head(), Job.divisions(1 + more_cuts), shop.largest_ring)
 }
 
 test "any spacing in any small shop" (shop: Shop, more_cuts: Small, part: Medium, rest: Medium) {
-  shop.check(Job { cuts: 1 + more_cuts, part, whole: part + rest })
+  check_page(shop.head(), Job { cuts: 1 + more_cuts, part, whole: part + rest }, shop.largest_ring)
 }
 
 test "the finest angles that can be typed" {
