@@ -18,10 +18,17 @@ pub fn Job.divisions(count: CutCount) -> Job {
 }
 
 // Whether one more move after the last cut completes one turn, and so comes back to the first.
-pub fn Job.is_full_circle(self) -> Bool { i128(@cuts) * @part == @whole }
+pub fn Job.is_full_circle(self) -> Bool {
+  claim result == (@cuts * @part == @whole)
+
+  i128(@cuts) * @part == @whole
+}
 
 // A full circle ends with a move back to the first cut, which shows up any miscount.
 pub fn Job.move_count(self) -> Int {
+  claim @cuts - 1 <= result <= @cuts
+  claim (result == @cuts) == (@cuts * @part == @whole)
+
   if @is_full_circle() { @cuts } else { @cuts - 1 }
 }
 

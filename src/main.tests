@@ -1,6 +1,6 @@
 // These tests run the real main on a simulated machine.
 import server/scenarios { CommandResult, run_command }
-import ./fixtures { brown_and_sharpe }
+import ./fixtures { brown_and_sharpe, head_with }
 import ./job { Job }
 import ./machinist
 import ./typing { Shop, TypedJob }
@@ -160,5 +160,33 @@ test "the defaults are a 40:1 head, 90 degrees of slack and new rings of up to 2
 
   with_tool(() => {
     machinist.check_page(page_for("{rings} {word}"), brown_and_sharpe(), job, largest_ring: 200)
+  })
+}
+
+test "cuts that are typed as an angle, and come to one turn, are a full circle" with scenarios {
+  (word, cuts) = each(
+    ("12x30deg", 12),
+    ("2x180d", 2),
+    ("180d", 2),
+    ("16x22.5deg", 16),
+    ("64x5d37m30s", 64),
+    ("512x42m11.25s", 512),
+    ("7x7", 7),
+  )
+
+  // Each ring is exact for some of them, and approximate for the others.
+  ring = each(16, 7)
+  with_tool(() => {
+    page = page_for("-r {ring} --ratio 3 --largest-ring 9 {word}")
+    expect page[0].starts_with("{cuts} divisions") and page[page.size - 1].starts_with("[ ] Check")
+    machinist.check_page(page, head_with([[ring]], 3), Job.divisions(cuts), largest_ring: 9)
+  })
+}
+
+test "cuts that come to anything else end with the last cut" with scenarios {
+  word = each("11x30d", "13x30d", "24x30d", "12x60d", "12x30d0.000000000001s", "7x51.428571428571d")
+  with_tool(() => {
+    page = page_for("-r 15 {word}")
+    expect page[0].contains("apart") and page[page.size - 1].starts_with("[ ] Cut")
   })
 }

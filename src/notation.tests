@@ -47,6 +47,17 @@ test "any typed job is read as what it means" (typed: TypedJob) {
   expect i128(job.part) * meant.whole == i128(meant.part) * job.whole
 }
 
+test "any divisions whose angle can be typed exactly are a full circle when it is" {
+  for cuts in 2..=max_cuts {
+    if finest_division % cuts != 0 { continue }
+
+    trillionths = finest_division / cuts
+    seconds = "{trillionths / 1_000_000_000_000}.{(trillionths % 1_000_000_000_000).zero_pad(12)}"
+    expect parse_job("{cuts}x{seconds}s").is_full_circle()
+    expect parse_job("{cuts}x{seconds}s").move_count() == cuts
+  }
+}
+
 test "a job that's unclear is refused" {
   for text in ["", "12.5", "d", "-5d", "12d30", "30m12d", "1d1d", "1.5d30m", "1.d", "x5", "2x3x4"] {
     expect parse_job(text) fails :bad_job
