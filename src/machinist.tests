@@ -66,13 +66,15 @@ fn Machine.obey(edit self, line: Str) {
   @work = @work.clamp(@worm(), @worm() + slack)
 }
 
-fn follow_checklist(page: [Text], head: Head, job: Job, take machine: Machine) {
+// Returns where the work was at each cut, and at the check if there is one.
+fn follow_checklist(page: [Text], head: Head, job: Job, take machine: Machine) -> List<Int> {
   turn = head.ratio * machine.crank_ring * machine.plate_ring
-  var cuts = 0
+  var places = List<Int>()
   for line in page {
     if line.contains(", to hole") { machine.obey(line) }
     if not line.starts_with("[ ] Cut") { continue }
 
+    cuts = places.size
     place = line.strip_prefix("[ ] Cut {cuts + 1} at ") else panic("the cuts are in order")
     (wanted, error) = place.cut('(')
     expect is_place(i128(cuts) * job.part, job.whole, wanted)
@@ -86,13 +88,26 @@ fn follow_checklist(page: [Text], head: Head, job: Job, take machine: Machine) {
       expect text.contains("past") == (miss > 0)
     }
 
-    cuts += 1
+    places.push(machine.work)
   }
 
-  expect cuts == job.cuts
+  expect places.size == job.cuts
   closes = i128(job.cuts) * job.part == job.whole
   expect page[page.size - 1].starts_with("[ ] Check") == closes
-  if closes { expect machine.work == turn }
+  if closes {
+    expect machine.work == turn and machine.worm() == turn
+    places.push(machine.work)
+  }
+
+  places
+}
+
+fn check_cautions(page: [Text], places: [Int]) {
+  var moves = List<Int>()
+  for at in 1..places.size { moves.push(places[at] - places[at - 1]) }
+  expect page.count(line => line.contains("Don't move")) == moves.count(move => move == 0)
+  expect page.any(line => line.starts_with("Warning")) == moves.has(0)
+  expect page.any(line => line.starts_with("The moves differ")) == (moves.min() != moves.max())
 }
 
 // A worst error of `size / crank_turn` turns of the crank, times the job's `whole`.
@@ -124,34 +139,93 @@ fn least_error(head: Head, job: Job, first: Int, second: Int) -> Worst {
   Worst { size, crank_turn }
 }
 
-fn check_advice(page: [Text], head: Head, job: Job, current: Worst, largest_ring: Ring) {
-  owned = head.plates.flat_map(plate => plate.rings)
-  var best = current
-  if page.find_where(line => line.starts_with("Ring worth making")) is some(at) {
-    rings = integers_in(page[at])
-    expect rings[0] <= largest_ring and rings[1..].all(ring => owned.has(ring))
-    best = least_error(head, job, rings[0], rings.get(1) else 1)
-    expect best.is_less(current)
-    expect page[at].ends_with("It would be exact.") == (best.size == 0)
-    if best.size > 0 {
-      expect best.is_printed_as(head, job, page[at + 1].cut_text(". An exact").0)
+// Every new ring alone, and then beside each owned ring. Of those that get closest, it's the first.
+fn best_new_rings(head: Head, job: Job, largest_ring: Ring) -> List<Int> {
+  var choices = List<List<Int>>()
+  for ring in 1..=largest_ring { choices.push([ring]) }
+  for ring in 1..=largest_ring {
+    for partner in head.plates.flat_map(plate => plate.rings).sorted() {
+      choices.push([ring, partner])
     }
   }
 
-  for ring in 1..=largest_ring {
-    for partner in owned {
-      expect not least_error(head, job, ring, partner).is_less(best)
+  var best = copy choices[0], least = least_error(head, job, 1, 1)
+  for rings in choices {
+    error = least_error(head, job, rings[0], rings.get(1) else 1)
+    if error.is_less(least) {
+      best = rings
+      least = error
     }
   }
+
+  best
+}
+
+// The crank's turns for each cut, in lowest terms, need as many holes as their denominator.
+fn holes_needed(head: Head, job: Job) -> i128 {
+  var common = i128(job.part) * head.ratio, rest = i128(job.whole)
+  while rest != 0 { rest = replace(edit common, rest) % rest }
+  job.whole / common
+}
+
+fn check_advice(page: [Text], head: Head, job: Job, current: Worst, largest_ring: Ring) {
+  rings = best_new_rings(head, job, largest_ring)
+  best = least_error(head, job, rings[0], rings.get(1) else 1)
+  suggestion = page.find_where(line => line.starts_with("Ring worth making"))
+  expect (suggestion is not none) == best.is_less(current)
+  if suggestion is some(at) {
+    expect integers_in(page[at]) == rings
+    expect page[at].ends_with("It would be exact.") == (best.size == 0)
+    if best.size == 0 { return }
+    expect best.is_printed_as(head, job, page[at + 1].cut_text(". An exact").0)
+  } else {
+    expect integers_in(text_after("No new ring", page)) == [largest_ring]
+  }
+
+  expect integers_in(text_after("An exact ring would need", page)) == [Int(holes_needed(head, job))]
+}
+
+fn text_after(words: Str, page: [Text]) -> Text {
+  line = page.first_where(line => line.contains(words)) else panic("the page says \"{words}\"")
+  line.cut_text(words).1 else ""
+}
+
+fn check_heading(heading: Str, head: Head, job: Job) {
+  (cuts, some(ratio)) = heading.cut_text(" on a ") else panic("the heading gives the ratio")
+  expect ratio == "{head.ratio}:1 head"
+  if i128(job.cuts) * job.part == job.whole {
+    expect cuts == "{job.cuts} divisions"
+  } else {
+    spacing = cuts.strip_prefix("{job.cuts} cuts ") else panic("the heading counts the cuts")
+    expect is_place(job.part, job.whole, spacing)
+  }
+}
+
+// The pins are seated in the rings that were named, and the slack is taken up before the first cut.
+fn check_preparation(page: [Text], rings: [Int]) {
+  first_cut = page.find_where(line => line.starts_with("[ ] Cut")) else panic("there are cuts")
+  [plate, slack, crank] = page[first_cut - 3..first_cut] else panic("three lines are three")
+  if rings.get(1) is some(ring) {
+    expect plate.contains("Unlock the plate, and seat the back pin in the {ring}-hole ring")
+  } else {
+    expect plate.contains("Lock the plate") and not page.any(line => line.contains("] Plate"))
+  }
+
+  expect slack.contains("Crank forward until the work turns")
+  expect crank.contains("the {rings[0]}-hole ring, and seat the crank pin")
 }
 
 pub fn check_page(page: [Text], head: Head, job: Job, largest_ring: Ring) {
   rings = integers_in(page[1])
   expect head.plates.any(plate => rings.all(ring => plate.rings.has(ring)))
 
+  check_heading(page[0], head, job)
+  check_preparation(page, rings)
+
   crank_ring = rings[0]
   plate_ring = rings.get(1) else 1
-  follow_checklist(page, head, job, Machine { crank_ring, plate_ring, slack_degrees: head.slack })
+  machine = Machine { crank_ring, plate_ring, slack_degrees: head.slack }
+  check_cautions(page, follow_checklist(page, head, job, machine))
 
   error = least_error(head, job, crank_ring, plate_ring)
   for plate in head.plates {
