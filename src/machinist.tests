@@ -139,6 +139,32 @@ fn least_error(head: Head, job: Job, first: Int, second: Int) -> Worst {
   Worst { size, crank_turn }
 }
 
+// The backward moves, the holes to count, the plate's ring and the crank's.
+type Effort = (Int, Int, Int, Int)
+
+fn effort(head: Head, job: Job, first: Int, second: Int) -> Effort {
+  closes = i128(job.cuts) * job.part == job.whole
+  pitch = first.gcd(second)
+  var backward = 0, holes = 0, reached = 0
+  for cut in 1..job.cuts + if closes { 1 } else { 0 } {
+    wanted = i128(cut) * job.part * head.ratio * first * second
+    place = Int((2 * wanted / pitch + job.whole) / (2 * job.whole)) * pitch
+    distance = place - replace(edit reached, place)
+
+    // The plate goes forward if it can, and otherwise back, by as few holes as will do.
+    var plate = 0
+    while (distance - plate * first) % second != 0 { plate += 1 }
+    if plate * first > distance {
+      backward += 1
+      plate -= second / pitch
+    }
+
+    holes += (distance - plate * first) / second % first + plate.abs()
+  }
+
+  (backward, holes, second, first)
+}
+
 // Every new ring alone, and then beside each owned ring. Of those that get closest, it's the first.
 fn best_new_rings(head: Head, job: Job, largest_ring: Ring) -> List<Int> {
   var choices = List<List<Int>>()
@@ -228,15 +254,22 @@ pub fn check_page(page: [Text], head: Head, job: Job, largest_ring: Ring) {
   check_cautions(page, follow_checklist(page, head, job, machine))
 
   error = least_error(head, job, crank_ring, plate_ring)
+  var ties = List<Effort>()
   for plate in head.plates {
     for first in plate.rings {
       if rings.size == 2 { expect error.is_less(least_error(head, job, first, 1)) }
       for second in plate.rings {
         expect not least_error(head, job, first, second).is_less(error)
+
+        other = if rings.size == 1 { 1 } else { second }
+        if not error.is_less(least_error(head, job, first, other)) {
+          ties.push(effort(head, job, first, other))
+        }
       }
     }
   }
 
+  expect ties.min() == effort(head, job, crank_ring, plate_ring)
   expect page[1].starts_with("Exact") == (error.size == 0)
   if error.size > 0 {
     expect error.is_printed_as(head, job, page[2])

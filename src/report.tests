@@ -1,7 +1,8 @@
-import ./fixtures { brown_and_sharpe }
+import random
+import ./fixtures { brown_and_sharpe, head_with }
 import ./job { finest_division }
 import ./machinist
-import ./typing { Shop }
+import ./typing { Shop, TypedJob }
 
 fn check_page(head: Head, job: Job, largest_ring: Ring) {
   machinist.check_page(lines(head, job, largest_ring), head, job, largest_ring)
@@ -28,4 +29,28 @@ test "any spacing in any small shop" (shop: Shop, more_cuts: Small, part: Medium
 test "the finest angles that can be typed" {
   part = each(1, finest_division / 7, finest_division / 2 + 1, finest_division - 1)
   check_page(brown_and_sharpe(), Job { cuts: 30, part, whole: finest_division }, largest_ring: 30)
+}
+
+fn shuffled(take head: Head, seed: u64) -> Head {
+  var rng = random.new(seed), plates = head.plates
+  rng.shuffle(edit plates)
+  for edit plate in plates { rng.shuffle(edit plate.rings) }
+  Head { ratio: head.ratio, slack: head.slack, plates }
+}
+
+test "the order in which rings are listed doesn't matter" (shop: Shop, typed: TypedJob, seed: u64) {
+  job = typed.meaning() else return
+  expect lines(shuffled(shop.head(), seed), job, shop.largest_ring)
+    == lines(shop.head(), job, shop.largest_ring)
+}
+
+test "ties are settled the same way, however the rings are listed" {
+  head = head_with([[2, 3, 4, 6, 12], [4, 6, 9, 10, 15], [5, 10, 3]], ratio: each(1, 4))
+  for count in 2..=120 {
+    page = lines(head, Job.divisions(count), largest_ring: 8)
+    machinist.check_page(page, head, Job.divisions(count), largest_ring: 8)
+    for seed in 0..4 {
+      expect lines(shuffled(head, u64(seed)), Job.divisions(count), largest_ring: 8) == page
+    }
+  }
 }
