@@ -34,7 +34,14 @@ fn Plan.miss_as_angle(self, miss: i128) -> Angle {
 }
 
 // How far a cut is past its true place. It's negative if the cut falls short.
-pub fn Plan.error(self, cut: Int) -> Angle { @miss_as_angle(@miss(cut)) }
+pub fn Plan.error(self, cut: Int) -> Angle {
+  require 0 <= cut <= @job.cuts
+  claim never panics
+  claim result.whole == @job.whole * @ratio * @setup.ticks_per_turn
+  claim result.part == @tick_offset(cut, @nearest_tick(cut))
+
+  @miss_as_angle(@miss(cut))
+}
 
 // How far the worst cut is from its true place.
 pub fn Plan.worst_error(self) -> Angle {
@@ -70,6 +77,11 @@ pub fn Plan.moves(self) -> List<Move> {
     }
   }
 
+  // Each cut's error is how far the moves really leave it from its true place, and on which side.
+  claim every cut in 0..=result.size {
+    @is_off_by(@error(cut), cut, crank_total(result[..cut]), plate_total(result[..cut]))
+  }
+
   var moves = List<Move>()
   for cut in 0..@job.move_count() {
     invariant moves.size == cut
@@ -87,6 +99,12 @@ pub fn Plan.moves(self) -> List<Move> {
     nearest_tick_is_nearest(self, cut, crank_total(moves[..cut]), plate_total(moves[..cut]))
   }
 
+  prove every cut in 0..=moves.size {
+    @is_off_by(@error(cut), cut, crank_total(moves[..cut]), plate_total(moves[..cut]))
+  } by {
+    errors_agree(self, @error(cut), cut, crank_total(moves[..cut]), plate_total(moves[..cut]))
+  }
+
   proof circle_closes(self, crank_total(moves), plate_total(moves))
 
   moves
@@ -95,12 +113,22 @@ pub fn Plan.moves(self) -> List<Move> {
 spec fn crank_total(moves: [Move]) -> Int { moves.sum(move => move.crank) }
 spec fn plate_total(moves: [Move]) -> Int { moves.sum(move => move.plate) }
 
-// How far these holes are from a cut's true place, in turns of the crank, times `job.whole` and the
+// How far these holes are past a cut's true place, in turns of the crank, times `job.whole` and the
 // sizes of both rings. It doesn't mention ticks, so it can't share a mistake about them.
-spec fn Plan.gap(self, cut: Int, crank: Int, plate: Int) -> Int {
+spec fn Plan.offset(self, cut: Int, crank: Int, plate: Int) -> Int {
   reached = (crank * @setup.plate_stops() + plate * @setup.crank_ring) * @job.whole
   wanted = cut * @job.part * @ratio * @setup.crank_ring * @setup.plate_stops()
-  max(reached - wanted, wanted - reached)
+  reached - wanted
+}
+
+spec fn Plan.gap(self, cut: Int, crank: Int, plate: Int) -> Int {
+  max(@offset(cut, crank, plate), -@offset(cut, crank, plate))
+}
+
+// Whether these holes leave the work that far past a cut's true place.
+spec fn Plan.is_off_by(self, error: Angle, cut: Int, crank: Int, plate: Int) -> Bool {
+  error.part * @job.whole * @ratio * @setup.crank_ring * @setup.plate_stops()
+    == @offset(cut, crank, plate) * error.whole
 }
 
 spec fn Plan.is_nearest(self, cut: Int, crank: Int, plate: Int) -> Bool {
@@ -118,6 +146,18 @@ spec fn Plan.is_worst_gap(self, worst: Int, cuts: Int) -> Bool {
 // Whether the cuts are a whole number of ticks apart.
 pub spec fn Plan.has_whole_ticks(self) -> Bool {
   @job.part * @ratio * @setup.ticks_per_turn % @job.whole == 0
+}
+
+// The worst error is the largest of the cuts' errors.
+pub proof fn worst_error_is_the_largest(plan: Plan) {
+  spec worst = plan.worst_error()
+  claim every cut in 0..plan.job.cuts {
+    plan.error(cut).whole == worst.whole and -worst.part <= plan.error(cut).part <= worst.part
+  }
+
+  claim any cut in 0..plan.job.cuts {
+    max(plan.error(cut).part, -plan.error(cut).part) == worst.part
+  }
 }
 
 // If any holes at all make the spacing, forward or backward, the plan counts as exact.

@@ -9,21 +9,33 @@ spec fn Plan.nearest_tick(self, cut: Int) -> Int {
   (2 * @job.part * @ratio * @setup.ticks_per_turn * cut + @job.whole) / (2 * @job.whole)
 }
 
-// The same as `gap`, but in ticks, times `job.whole`.
+// The same as `offset` and `gap`, but in ticks, times `job.whole`.
+spec fn Plan.tick_offset(self, cut: Int, tick: Int) -> Int {
+  tick * @job.whole - @job.part * @ratio * @setup.ticks_per_turn * cut
+}
+
 spec fn Plan.tick_gap(self, cut: Int, tick: Int) -> Int {
-  past = tick * @job.whole - @job.part * @ratio * @setup.ticks_per_turn * cut
-  max(past, -past)
+  max(@tick_offset(cut, tick), -@tick_offset(cut, tick))
+}
+
+proof fn offsets_agree(plan: Plan, cut: Int, crank: Int, plate: Int) {
+  claim plan.offset(cut, crank, plate)
+    == plan.tick_offset(cut, plan.setup.ticks_in(crank, plate)) * plan.setup.tick_size()
 }
 
 proof fn gaps_agree(plan: Plan, cut: Int, crank: Int, plate: Int) {
   claim plan.gap(cut, crank, plate)
     == plan.tick_gap(cut, plan.setup.ticks_in(crank, plate)) * plan.setup.tick_size()
 
-  Plan { job, ratio, setup } = plan
-  past = setup.ticks_in(crank, plate) * job.whole - job.part * ratio * setup.ticks_per_turn * cut
-  reached = (crank * setup.plate_stops() + plate * setup.crank_ring) * job.whole
-  wanted = cut * job.part * ratio * setup.crank_ring * setup.plate_stops()
-  prove reached - wanted == past * setup.tick_size()
+  offsets_agree(plan, cut, crank, plate)
+}
+
+proof fn errors_agree(plan: Plan, error: Angle, cut: Int, crank: Int, plate: Int) {
+  require error.part == plan.tick_offset(cut, plan.setup.ticks_in(crank, plate))
+  require error.whole == plan.job.whole * plan.ratio * plan.setup.ticks_per_turn
+  claim plan.is_off_by(error, cut, crank, plate)
+
+  offsets_agree(plan, cut, crank, plate)
 }
 
 proof fn no_tick_is_nearer(plan: Plan, cut: Int, tick: Int) {
