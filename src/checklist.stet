@@ -1,24 +1,14 @@
-// The steps that the machinist ticks off, in order.
+// The words for the steps that the machinist ticks off.
 import ./angle { Angle }
-import ./head { Ring, Slack }
-import ./motion { Motion, motions }
+import ./head { Slack }
 import ./plan { Plan }
 import ./setup { Setup }
+import ./steps { Count, Step, steps }
 
 pub fn lines(plan: Plan, slack: Slack) -> List<Text> {
-  var steps = preparation(plan.setup).map(action => step(action)), pins = Pins { setup: plan.setup }
-  steps.push(arrival(plan, 0))
-  for at, move in plan.moves() {
-    needed = motions(move, plan.setup, slack)
-    if needed.is_empty() {
-      steps.push(step("Don't move. The next cut falls on the one before."))
-    }
-
-    for motion in needed { steps.push(step(pins.follow(motion))) }
-    steps.push(arrival(plan, at + 1))
-  }
-
-  steps
+  var page = preparation(plan.setup).map(action => indented(action))
+  for step in steps(plan, slack) { page.push(describe_step(step, plan)) }
+  page
 }
 
 fn preparation(setup: Setup) -> List<Text> {
@@ -33,39 +23,30 @@ fn preparation(setup: Setup) -> List<Text> {
   ]
 }
 
-// The hole that each pin is in. Holes are numbered as the pin meets them on a forward motion.
-type Pins { setup: Setup, crank_hole: Int = 0, plate_hole: Int = 0 }
-
-// Makes the motion, and returns the instruction for it.
-fn Pins.follow(edit self, motion: Motion) -> Text {
-  match motion {
-    :crank_forward(holes) => "Crank {advance(edit @crank_hole, holes, @setup.crank_ring)}"
-    :plate_forward(holes) => @move_plate(holes)
-    :plate_back(holes) => @move_plate(-holes)
-    :plate_take_up(holes) => "{@move_plate(holes)}, to take up the slack"
+fn describe_step(step: Step, plan: Plan) -> Text {
+  match step {
+    :count(count) => indented(describe_count(count))
+    :stay => indented("Don't move. The next cut falls on the one before.")
+    :cut(index) => describe_cut(index, plan)
+    :check => "[ ] Check: the work has made exactly one turn, so cut 1 should line up again"
   }
 }
 
-fn Pins.move_plate(edit self, holes: Int) -> Text {
-  "Plate {advance(edit @plate_hole, holes, @setup.plate_stops())}"
-}
+fn indented(action: Str) -> Text { "    [ ] {action}" }
 
-fn advance(edit hole: Int, holes: Int, ring: Ring) -> Text {
-  hole = (hole + holes).floor_mod(ring)
-  direction = if holes < 0 { "back" } else { "forward" }
-  "{direction} {distance(holes.abs(), ring)}, to hole {hole}"
-}
-
-fn step(action: Str) -> Text { "    [ ] {action}" }
-
-// What to do after that many moves.
-fn arrival(plan: Plan, moves: Int) -> Text {
-  if moves == plan.job.cuts {
-    return "[ ] Check: the work has made exactly one turn, so cut 1 should line up again"
+fn describe_count(count: Count) -> Text {
+  how_far = "{distance(count.turns, count.holes)}, to hole {count.to_hole}"
+  match count.motion {
+    :crank_forward(_) => "Crank forward {how_far}"
+    :plate_forward(_) => "Plate forward {how_far}"
+    :plate_back(_) => "Plate back {how_far}"
+    :plate_take_up(_) => "Plate forward {how_far}, to take up the slack"
   }
+}
 
-  wanted = Angle { part: i128(moves) * plan.job.part, whole: plan.job.whole }
-  "[ ] Cut {moves + 1} at {wanted.position_text()}{describe_error(plan.error(moves))}"
+fn describe_cut(index: Int, plan: Plan) -> Text {
+  wanted = Angle { part: i128(index) * plan.job.part, whole: plan.job.whole }
+  "[ ] Cut {index + 1} at {wanted.position_text()}{describe_error(plan.error(index))}"
 }
 
 fn describe_error(error: Angle) -> Text {
@@ -74,12 +55,12 @@ fn describe_error(error: Angle) -> Text {
   " ({error.size_text()} {side})"
 }
 
-fn distance(holes: Int, ring: Ring) -> Text {
-  turns = (holes / ring).with_noun("turn")
-  rest = (holes % ring).with_noun("hole")
-  if holes < ring { rest } else if holes % ring == 0 { turns } else { "{turns} + {rest}" }
+fn distance(turns: Int, holes: Int) -> Text {
+  if turns == 0 { return holes.with_noun("hole") }
+  if holes == 0 { return turns.with_noun("turn") }
+  "{turns.with_noun("turn")} + {holes.with_noun("hole")}"
 }
 
-expect distance(1, 15) == "1 hole"
-expect distance(15, 15) == "1 turn"
-expect distance(100, 15) == "6 turns + 10 holes"
+expect distance(0, 1) == "1 hole"
+expect distance(1, 0) == "1 turn"
+expect distance(6, 10) == "6 turns + 10 holes"
