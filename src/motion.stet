@@ -9,15 +9,23 @@ pub type Motion =
   | plate_back(holes: Int)
   | plate_take_up(holes: Int)  // Forward again, after going too far back on purpose.
 
-spec fn Motion.crank_holes(self) -> Int {
+pub spec fn Motion.crank_holes(self) -> Int {
   if self is :crank_forward(holes) { holes } else { 0 }
 }
 
-spec fn Motion.plate_holes(self) -> Int {
+pub spec fn Motion.plate_holes(self) -> Int {
   match self {
     :crank_forward(_) => 0
     :plate_forward(holes) | :plate_take_up(holes) => holes
     :plate_back(holes) => -holes
+  }
+}
+
+// The holes to count, whichever way the motion goes.
+pub spec fn Motion.holes(self) -> Int {
+  match self {
+    :crank_forward(holes) | :plate_forward(holes) | :plate_back(holes) | :plate_take_up(holes) =>
+      holes
   }
 }
 
@@ -30,6 +38,9 @@ pub fn motions(move: Move, setup: Setup, slack: Slack) -> List<Motion> {
       at + 1 < result.size and result[at + 1].plate_holes() * 360 >= slack * setup.plate_stops()
     }
   }
+
+  // Each motion goes the way that its name says.
+  claim every motion in result { motion.holes() > 0 }
 
   // Taking up the slack doesn't change where the move ends.
   claim result.sum(motion => motion.crank_holes()) == move.crank

@@ -110,8 +110,8 @@ pub fn Plan.moves(self) -> List<Move> {
   moves
 }
 
-spec fn crank_total(moves: [Move]) -> Int { moves.sum(move => move.crank) }
-spec fn plate_total(moves: [Move]) -> Int { moves.sum(move => move.plate) }
+pub spec fn crank_total(moves: [Move]) -> Int { moves.sum(move => move.crank) }
+pub spec fn plate_total(moves: [Move]) -> Int { moves.sum(move => move.plate) }
 
 // How far these holes are past a cut's true place, in turns of the crank, times `job.whole` and the
 // sizes of both rings. It doesn't mention ticks, so it can't share a mistake about them.
@@ -121,17 +121,17 @@ spec fn Plan.offset(self, cut: Int, crank: Int, plate: Int) -> Int {
   reached - wanted
 }
 
-spec fn Plan.gap(self, cut: Int, crank: Int, plate: Int) -> Int {
+pub spec fn Plan.gap(self, cut: Int, crank: Int, plate: Int) -> Int {
   max(@offset(cut, crank, plate), -@offset(cut, crank, plate))
 }
 
 // Whether these holes leave the work that far past a cut's true place.
-spec fn Plan.is_off_by(self, error: Angle, cut: Int, crank: Int, plate: Int) -> Bool {
+pub spec fn Plan.is_off_by(self, error: Angle, cut: Int, crank: Int, plate: Int) -> Bool {
   error.part * @job.whole * @ratio * @setup.crank_ring * @setup.plate_stops()
     == @offset(cut, crank, plate) * error.whole
 }
 
-spec fn Plan.is_nearest(self, cut: Int, crank: Int, plate: Int) -> Bool {
+pub spec fn Plan.is_nearest(self, cut: Int, crank: Int, plate: Int) -> Bool {
   every other_crank: Int, other_plate: Int {
     @gap(cut, crank, plate) <= @gap(cut, other_crank, other_plate)
   }

@@ -1,8 +1,11 @@
 // The checklist as numbers. checklist.stet puts each step into words.
+import ./angle { Angle }
 import ./head { Ring, Slack }
 import ./motion { Motion, motions }
-import ./plan { Plan }
-import ./setup { Setup }
+import ./plan { Plan, crank_total, plate_total }
+import ./setup { Move, Setup }
+
+part steps_lemmas
 
 pub type Step =
   | count(Count)
@@ -14,11 +17,55 @@ pub type Step =
 pub data Count { motion: Motion, turns: Int, holes: Int, to_hole: Int }
 
 pub fn steps(plan: Plan, slack: Slack) -> List<Step> {
+  spec setup = plan.setup
+
+  // Every motion of every move is counted, in order, and nothing else is.
+  claim motions_in(result) == plan.moves().flat_map(move => motions(move, setup, slack))
+
+  // Each count's turns and holes come to its motion, and end in the hole that it names.
+  claim counts_are_right(result, setup)
+
+  // Whatever goes backward, the very next step goes forward by at least the slack.
+  claim takes_up_slack(result, setup, slack)
+
+  // Every cut is made once, in order.
+  claim cuts_in(result) == range_list(0, plan.job.cuts)
+
+  // At each cut, the counts have led to the nearest holes, and the cut's error is the real one.
+  claim every at, step in result {
+    if step is :cut(index) {
+      0 <= index < plan.job.cuts and is_in_place(plan, index, plan.error(index), result[..at])
+    }
+  }
+
+  // Cuts that come to one turn end with the check, after exactly one turn. No others have one.
+  claim every at, step in result {
+    (step is :check) == (at == result.size - 1 and plan.job.cuts * plan.job.part == plan.job.whole)
+  }
+
+  claim if plan.job.cuts * plan.job.part == plan.job.whole {
+    setup.adds_up(crank_counted(result, setup), plate_counted(result, setup), plan.ratio, 1)
+  }
+
+  moves = plan.moves()
   var steps: List<Step> = [:cut(0)], pins = Pins {}
-  for at, move in plan.moves() {
-    needed = motions(move, plan.setup, slack)
-    if needed.is_empty() { steps.push(:stay) }
-    for motion in needed { steps.push(:count(pins.follow(motion, plan.setup))) }
+  for at, move in moves {
+    invariant motions_in(steps) == moves[..at].flat_map(each => motions(each, setup, slack))
+    invariant pins.are_after(steps, setup) and counts_are_right(steps, setup)
+    invariant takes_up_slack(steps, setup, slack)
+    invariant cuts_in(steps) == range_list(0, min(at + 1, plan.job.cuts))
+    invariant have_made(steps, moves[..at], setup)
+    invariant every i, step in steps {
+      if step is :cut(index) {
+        0 <= index <= at and index < plan.job.cuts and have_made(steps[..i], moves[..index], setup)
+      }
+    }
+
+    invariant every i, step in steps {
+      (step is :check) == (i == steps.size - 1 and at == plan.job.cuts)
+    }
+
+    pins.add_counts(edit steps, move, plan.setup, slack)
     steps.push(if at + 1 == plan.job.cuts { :check } else { :cut(at + 1) })
   }
 
@@ -28,8 +75,45 @@ pub fn steps(plan: Plan, slack: Slack) -> List<Step> {
 // The hole that each pin is in. Holes are numbered as the pin meets them on a forward motion.
 type Pins { crank_hole: Int = 0, plate_hole: Int = 0 }
 
+// Adds the steps that make one move.
+fn Pins.add_counts(edit self, edit steps: List<Step>, move: Move, setup: Setup, slack: Slack) {
+  proved require @are_after(steps, setup) and counts_are_right(steps, setup)
+  proved require takes_up_slack(steps, setup, slack)
+  claim @are_after(steps, setup) and counts_are_right(steps, setup)
+  claim takes_up_slack(steps, setup, slack)
+  claim only_adds_counts(old steps, steps, motions(move, setup, slack), setup)
+
+  needed = motions(move, setup, slack)
+  if needed.is_empty() {
+    steps.push(:stay)
+    return
+  }
+
+  for at, motion in needed {
+    invariant @are_after(steps, setup) and counts_are_right(steps, setup)
+    invariant only_adds_counts(old steps, steps, needed[..at], setup)
+    invariant steps.size == (old steps).size + at
+    invariant every i in 0..at {
+      steps[(old steps).size + i] is :count(count) and count.motion == needed[i]
+    }
+
+    steps.push(:count(@follow(motion, setup)))
+  }
+}
+
 // Makes the motion, and returns how to count it.
 fn Pins.follow(edit self, motion: Motion, setup: Setup) -> Count {
+  proved require motion.holes() > 0
+  claim result.motion == motion and result.comes_to_its_motion(setup)
+  claim result.crank_holes(setup) == motion.crank_holes()
+  claim result.plate_holes(setup) == motion.plate_holes()
+  claim result.to_hole == if motion is :crank_forward(_) { @crank_hole } else { @plate_hole }
+  claim every crank: Total, plate: Total {
+    if (old self).are_at(crank.holes, plate.holes, setup) {
+      @are_at(crank.holes + motion.crank_holes(), plate.holes + motion.plate_holes(), setup)
+    }
+  }
+
   match motion {
     :crank_forward(holes) => advance(edit @crank_hole, motion, holes, setup.crank_ring)
     :plate_forward(holes) | :plate_take_up(holes) =>
@@ -39,6 +123,82 @@ fn Pins.follow(edit self, motion: Motion, setup: Setup) -> Count {
 }
 
 fn advance(edit hole: Int, motion: Motion, forward: Int, ring: Ring) -> Count {
+  claim every total: Total {
+    if old hole == total.holes.floor_mod(ring) { hole == (total.holes + forward).floor_mod(ring) }
+  }
+
   hole = (hole + forward).floor_mod(ring)
   Count { motion, turns: forward.abs() / ring, holes: forward.abs() % ring, to_hole: hole }
+}
+
+// The rest is how a machinist reads the steps: by their turns and holes, from the first step on.
+
+spec fn Count.crank_holes(self, setup: Setup) -> Int {
+  if @motion is :crank_forward(_) { @turns * setup.crank_ring + @holes } else { 0 }
+}
+
+spec fn Count.plate_holes(self, setup: Setup) -> Int {
+  match @motion {
+    :crank_forward(_) => 0
+    :plate_forward(_) | :plate_take_up(_) => @turns * setup.plate_stops() + @holes
+    :plate_back(_) => -(@turns * setup.plate_stops() + @holes)
+  }
+}
+
+spec fn crank_counted(steps: [Step], setup: Setup) -> Int {
+  steps.sum(step => if step is :count(count) { count.crank_holes(setup) } else { 0 })
+}
+
+spec fn plate_counted(steps: [Step], setup: Setup) -> Int {
+  steps.sum(step => if step is :count(count) { count.plate_holes(setup) } else { 0 })
+}
+
+spec fn motions_in(steps: [Step]) -> [Motion] {
+  steps.flat_map(step => if step is :count(count) { [count.motion] } else { [] })
+}
+
+spec fn cuts_in(steps: [Step]) -> [Int] {
+  steps.flat_map(step => if step is :cut(index) { [index] } else { [] })
+}
+
+spec fn Count.comes_to_its_motion(self, setup: Setup) -> Bool {
+  ring = if @motion is :crank_forward(_) { setup.crank_ring } else { setup.plate_stops() }
+  @turns >= 0 and 0 <= @holes < ring and @turns * ring + @holes == @motion.holes() > 0
+}
+
+spec fn Count.ends_where_it_says(self, before: [Step], setup: Setup) -> Bool {
+  @to_hole
+    == if @motion is :crank_forward(_) {
+      (crank_counted(before, setup) + @crank_holes(setup)).floor_mod(setup.crank_ring)
+    } else {
+      (plate_counted(before, setup) + @plate_holes(setup)).floor_mod(setup.plate_stops())
+    }
+}
+
+spec fn counts_are_right(steps: [Step], setup: Setup) -> Bool {
+  every at, step in steps {
+    if step is :count(count) {
+      count.comes_to_its_motion(setup) and count.ends_where_it_says(steps[..at], setup)
+    }
+  }
+}
+
+spec fn takes_up_slack(steps: [Step], setup: Setup, slack: Slack) -> Bool {
+  every at, step in steps {
+    if step is :count(count) and (count.crank_holes(setup) < 0 or count.plate_holes(setup) < 0) {
+      at + 1 < steps.size
+        and steps[at + 1] is :count(next)
+        and next.plate_holes(setup) * 360 >= slack * setup.plate_stops()
+    }
+  }
+}
+
+// Whether the steps lead to the holes nearest a cut, and miss it by `error`, or not at all if the
+// plan is called exact.
+spec fn is_in_place(plan: Plan, cut: Int, error: Angle, steps: [Step]) -> Bool {
+  crank = crank_counted(steps, plan.setup)
+  plate = plate_counted(steps, plan.setup)
+  plan.is_nearest(cut, crank, plate)
+    and plan.is_off_by(error, cut, crank, plate)
+    and if plan.has_whole_ticks() { plan.gap(cut, crank, plate) == 0 }
 }
