@@ -18,6 +18,8 @@ pub fn Angle.is_less_than(self, other: Angle) -> Bool {
 
 // Rounds to tenths of a second.
 fn Angle.tenths(self) -> i128 {
+  claim -@whole <= 2 * (result * @whole - @part * tenths_per_turn) <= @whole
+
   @part.mul_div(tenths_per_turn, @whole, :half_up) else panic("no job has that many turns")
 }
 

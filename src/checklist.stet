@@ -6,6 +6,10 @@ import ./setup { Setup }
 import ./steps { Count, Step, steps }
 
 pub fn lines(plan: Plan, slack: Slack) -> List<Text> {
+  // After the preparation, there's a line for each step, in order.
+  claim result.ends_with(steps(plan, slack).map(step => describe_step(step, plan)))
+  claim result.size == preparation(plan.setup).size + steps(plan, slack).size
+
   var page = preparation(plan.setup).map(action => indented(action))
   for step in steps(plan, slack) { page.push(describe_step(step, plan)) }
   page

@@ -9,6 +9,9 @@ import ./setup { Move, Setup }
 import ./solver
 
 pub fn lines(head: Head, job: Job, largest_ring: Ring) -> List<Text> {
+  // The page ends with the whole checklist, for the rings that were chosen and this head's slack.
+  claim result.ends_with(checklist.lines(solver.solve(head, job), head.slack))
+
   plan = solver.solve(head, job)
   var summary: List<Text> = ["{describe_job(job)} on a {head.ratio}:1 head"]
   if plan.is_exact() {

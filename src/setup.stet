@@ -57,9 +57,44 @@ pub fn Setup.move(self, ticks: Size) -> Move {
   claim result.crank >= 0
   claim if @plate_ring is none { result.plate == 0 }
 
+  // The plate only goes back if no forward holes make the move.
+  claim every crank: Size, plate: Size {
+    if @adds_up(crank, plate, ticks, @ticks_per_turn) { 0 <= result.plate <= plate }
+  }
+
   repeated = Move { crank: ticks * @pitches.one_tick.crank, plate: ticks * @pitches.one_tick.plate }
   forward = @pitches.shift_to_crank(repeated, repeated.plate.floor_div(@pitches.crank))
+  prove every crank: Size, plate: Size {
+    if @adds_up(crank, plate, ticks, @ticks_per_turn) {
+      forward.crank >= 0 and forward.plate <= plate
+    }
+  } by {
+    least_plate_leaves_most_crank(self, forward, ticks, crank, plate)
+  }
+
   if forward.crank >= 0 { forward } else { @pitches.shift_to_crank(forward, 1) }
+}
+
+proof fn least_plate_leaves_most_crank(
+  setup: Setup,
+  least: Move,
+  ticks: Int,
+  crank: Int,
+  plate: Int,
+) {
+  require 0 <= least.plate < setup.pitches.crank
+    and setup.ticks_in(least.crank, least.plate) == ticks
+  require plate >= 0 and setup.adds_up(crank, plate, ticks, setup.ticks_per_turn)
+  claim least.crank >= crank and least.plate <= plate
+
+  // Two ways to make the same ticks differ by a whole number of trades between the rings.
+  pitches = setup.pitches
+  prove setup.ticks_in(crank, plate) == ticks
+  trades =
+    (plate - least.plate) * pitches.one_tick.crank - (crank - least.crank) * pitches.one_tick.plate
+  prove plate - least.plate == trades * pitches.crank
+  prove least.crank - crank == trades * pitches.plate
+  prove trades >= 0
 }
 
 // The ticks from one hole to the next on each ring, and a move that makes a single tick.
