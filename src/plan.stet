@@ -3,7 +3,7 @@
 import ./angle { Angle }
 import ./head { Ratio }
 import ./job { Job }
-import ./setup { Move, Setup }
+import ./setup { Move, Setup, same_rings_same_ticks }
 
 part plan_lemmas
 
@@ -53,6 +53,10 @@ pub fn Plan.worst_error(self) -> Angle {
   for cut in 1..@job.cuts { worst = max(worst, @miss(cut).abs()) }
 
   @miss_as_angle(worst)
+}
+
+pub spec fn Plan.is_as_close_as(self, other: Plan) -> Bool {
+  @worst_error().is_at_most(other.worst_error())
 }
 
 // Returns the move after each cut.
@@ -158,6 +162,33 @@ pub proof fn worst_error_is_the_largest(plan: Plan) {
   claim any cut in 0..plan.job.cuts {
     max(plan.error(cut).part, -plan.error(cut).part) == worst.part
   }
+}
+
+// A plan is exact just when it has no error.
+pub proof fn exact_has_no_error(plan: Plan) {
+  claim plan.worst_error().part >= 0
+  claim plan.has_whole_ticks() == (plan.worst_error().part == 0)
+
+  prove plan.has_whole_ticks() == (plan.tick_gap(1, plan.nearest_tick(1)) == 0)
+  prove every cut in 0..plan.job.cuts {
+    if plan.has_whole_ticks() { plan.tick_gap(cut, plan.nearest_tick(cut)) == 0 }
+  } by {
+    no_tick_is_nearer(
+      plan,
+      cut,
+      plan.job.part * plan.ratio * plan.setup.ticks_per_turn / plan.job.whole * cut,
+    )
+  }
+}
+
+// The error only depends on which rings are used.
+pub proof fn same_rings_same_error(plan: Plan, other: Plan) {
+  require plan.job == other.job and plan.ratio == other.ratio
+  require plan.setup.has_rings(other.setup.crank_ring, other.setup.plate_ring)
+  claim plan.worst_error() == other.worst_error()
+  claim plan.has_whole_ticks() == other.has_whole_ticks()
+
+  same_rings_same_ticks(plan.setup, other.setup)
 }
 
 // If any holes at all make the spacing, forward or backward, the plan counts as exact.

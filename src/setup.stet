@@ -29,6 +29,10 @@ pub fn Setup.new(crank_ring: Ring, plate_ring: Ring? = none) -> Setup {
 // The places where the plate can stop. A locked plate has one.
 pub fn Setup.plate_stops(self) -> Ring { @plate_ring else 1 }
 
+pub spec fn Setup.has_rings(self, crank_ring: Int, plate_ring: Ring?) -> Bool {
+  @crank_ring == crank_ring and @plate_ring == plate_ring
+}
+
 // Whether `crank / crank_ring + plate / plate_ring` turns of the crank are `part / whole` turns.
 pub spec fn Setup.adds_up(self, crank: Int, plate: Int, part: Int, whole: Int) -> Bool {
   (crank * @plate_stops() + plate * @crank_ring) * whole == part * @crank_ring * @plate_stops()
@@ -73,6 +77,20 @@ pub fn Setup.move(self, ticks: Size) -> Move {
   }
 
   if forward.crank >= 0 { forward } else { @pitches.shift_to_crank(forward, 1) }
+}
+
+pub proof fn same_rings_same_ticks(setup: Setup, other: Setup) {
+  require setup.has_rings(other.crank_ring, other.plate_ring)
+  claim setup.ticks_per_turn == other.ticks_per_turn
+
+  // Each one's tick is a whole number of the other's.
+  prove other.tick_size()
+    == setup.ticks_in(other.pitches.one_tick.crank, other.pitches.one_tick.plate)
+      * setup.tick_size()
+  prove setup.tick_size()
+    == other.ticks_in(setup.pitches.one_tick.crank, setup.pitches.one_tick.plate)
+      * other.tick_size()
+  prove setup.tick_size() == other.tick_size()
 }
 
 proof fn least_plate_leaves_most_crank(

@@ -1,7 +1,7 @@
 // Chooses the rings for a job.
 import ./head { Head, Ring }
 import ./job { Job }
-import ./plan { Plan, exact_holes_are_found }
+import ./plan { Plan, exact_has_no_error, exact_holes_are_found, same_rings_same_error }
 import ./setup { Setup }
 
 pub fn solve(head: Head, job: Job) -> Plan {
@@ -17,10 +17,10 @@ pub fn solve(head: Head, job: Job) -> Plan {
     if can_be_exact(head, job, ring, 1) { result.is_exact() and result.setup.plate_ring is none }
   }
 
-  // No other choice of rings is closer than an approximate answer.
-  claim if not result.is_exact() {
-    every setup in owned_setups(head) {
-      result.worst_error().is_at_most(Plan { job, ratio: head.ratio, setup }.worst_error())
+  // No other choice of rings is closer.
+  claim every setup: Setup {
+    if is_owned(setup, head) {
+      result.is_as_close_as(Plan { job, ratio: head.ratio, setup })
     }
   }
 
@@ -34,7 +34,15 @@ pub fn solve(head: Head, job: Job) -> Plan {
     counts_as_exact(head, plan)
   }
 
-  preferred(plans)
+  best = preferred(plans)
+  prove every setup: Setup {
+    if is_owned(setup, head) { best.is_as_close_as(Plan { job, ratio: head.ratio, setup }) }
+  } by {
+    prove includes(setups, setup.crank_ring, setup.plate_ring)
+    closest_of_listed(best, plans, Plan { job, ratio: head.ratio, setup })
+  }
+
+  best
 }
 
 // Exact comes before approximate, then closer before further, then one ring before two.
@@ -47,8 +55,12 @@ fn preferred(plans: [Plan]) -> Plan {
     }
   }
 
-  claim if not result.has_whole_ticks() {
-    every plan in plans { result.worst_error().is_at_most(plan.worst_error()) }
+  claim every plan in plans { result.is_as_close_as(plan) }
+
+  prove every plan in plans {
+    plan.worst_error().part >= 0 and plan.has_whole_ticks() == (plan.worst_error().part == 0)
+  } by {
+    exact_has_no_error(plan)
   }
 
   exact = plans.filter(plan => plan.is_exact())
@@ -124,11 +136,11 @@ fn effort(plan: Plan) -> Effort {
   }
 }
 
-// Whether one of the head's plates has all of the setup's rings.
-spec fn is_owned(setup: Setup, head: Head) -> Bool {
+// Whether one of the head's plates has all of the setup's rings. One ring can't take both pins.
+pub spec fn is_owned(setup: Setup, head: Head) -> Bool {
   any plate in head.plates {
     plate.rings.has(setup.crank_ring)
-      and if setup.plate_ring is some(ring) { plate.rings.has(ring) }
+      and if setup.plate_ring is some(ring) { plate.rings.has(ring) and ring != setup.crank_ring }
   }
 }
 
@@ -140,9 +152,7 @@ spec fn can_be_exact(head: Head, job: Job, first: Int, second: Int) -> Bool {
 }
 
 spec fn includes(setups: [Setup], crank_ring: Ring, plate_ring: Ring?) -> Bool {
-  any setup in setups {
-    setup.crank_ring == crank_ring and setup.plate_ring == plate_ring
-  }
+  any setup in setups { setup.has_rings(crank_ring, plate_ring) }
 }
 
 proof fn counts_as_exact(head: Head, plan: Plan) {
@@ -157,5 +167,26 @@ proof fn counts_as_exact(head: Head, plan: Plan) {
     }
   } by {
     exact_holes_are_found(plan, a, b)
+  }
+}
+
+// A plan that's as close as all that are listed is as close as any other on the same rings.
+pub proof fn closest_of_listed(best: Plan, listed: [Plan], other: Plan) {
+  require every plan in listed {
+    plan.job == other.job and plan.ratio == other.ratio and best.is_as_close_as(plan)
+  }
+
+  require any plan in listed {
+    plan.setup.has_rings(other.setup.crank_ring, other.setup.plate_ring)
+  }
+
+  claim best.is_as_close_as(other)
+
+  prove every plan in listed {
+    if plan.setup.has_rings(other.setup.crank_ring, other.setup.plate_ring) {
+      best.is_as_close_as(other)
+    }
+  } by {
+    same_rings_same_error(plan, other)
   }
 }
