@@ -1,8 +1,11 @@
 // Finds a ring worth making, for a job that the owned rings can only approximate.
 import ./head { Head, Ring }
-import ./plan { Plan }
+import ./job { Parts }
+import ./plan { Plan, exact_has_no_error, same_rings_same_error }
 import ./setup { Setup }
-import ./solver
+import ./solver { closest_of_listed, includes, is_owned }
+
+part advice_lemmas
 
 // Returns the best plan that one new ring allows, or none if that's no closer than `current`. Its
 // crank ring is the new one. Its plate ring, if any, is an owned ring to drill the new one beside.
@@ -10,31 +13,171 @@ pub fn ring_worth_making(head: Head, current: Plan, largest: Ring) -> Plan? {
   claim if result is some(better) {
     better.job == current.job
       and better.ratio == current.ratio
-      and better.setup.crank_ring <= largest
-      and not current.worst_error().is_at_most(better.worst_error())
+      and can_be_made(better.setup, head, largest)
+      and not current.is_as_close_as(better)
   }
 
-  plans = new_setups(head, largest).map(setup => Plan { ..current, setup })
-  best = plans.first_where(plan => plan.is_exact()) else solver.closest(plans)[0]
+  // No new ring does better than the one that's suggested, or than `current` if none is.
+  claim every setup: Setup {
+    if can_be_made(setup, head, largest) {
+      (result else current).is_as_close_as(Plan { ..current, setup })
+    }
+  }
+
+  // An exact ring is never passed over, and one that works alone is preferred, and then a small
+  // one.
+  claim every setup: Setup {
+    if can_be_made(setup, head, largest)
+        and Plan { ..current, setup }.has_whole_ticks()
+        and not current.has_whole_ticks() {
+      result is some(better)
+        and better.has_whole_ticks()
+        and is_no_harder_to_make(better.setup, setup)
+    }
+  }
+
+  setups = new_setups(head, largest)
+  plans = setups.map(setup => Plan { ..current, setup })
+  best = first_closest(plans)
+  prove every setup: Setup {
+    if can_be_made(setup, head, largest) { best.is_as_close_as(Plan { ..current, setup }) }
+  } by {
+    prove includes(setups, setup.crank_ring, setup.plate_ring)
+    closest_of_listed(best, plans, Plan { ..current, setup })
+  }
+
+  prove every setup: Setup {
+    if can_be_made(setup, head, largest) and Plan { ..current, setup }.has_whole_ticks() {
+      best.has_whole_ticks() and is_no_harder_to_make(best.setup, setup)
+    }
+  } by {
+    prove includes(setups, setup.crank_ring, setup.plate_ring)
+    prove every plan in plans {
+      if plan.setup.has_rings(setup.crank_ring, setup.plate_ring) { plan.has_whole_ticks() }
+    } by {
+      same_rings_same_error(plan, Plan { ..current, setup })
+    }
+  }
+
+  proof exact_has_no_error(best)
+  proof exact_has_no_error(current)
+  prove if best.has_whole_ticks() and not current.has_whole_ticks() {
+    not current.is_as_close_as(best)
+  }
+
   if best.worst_error().is_less_than(current.worst_error()) { best } else { none }
+}
+
+// Once the ring is made, on any plate that has its partner, the job comes out as well as promised.
+pub proof fn promise_is_kept(better: Plan, later: Head) {
+  require later.ratio == better.ratio and is_owned(better.setup, later)
+  claim if solver.solve(later, better.job) returns plan {
+    plan.is_as_close_as(better) and if better.has_whole_ticks() { plan.has_whole_ticks() }
+  }
+
+  exact_has_no_error(better)
+  if solver.solve(later, better.job) returns plan { exact_has_no_error(plan) }
+}
+
+// The first plan that's exact, or else the first of the closest.
+fn first_closest(plans: [Plan]) -> Plan {
+  proved require is_in_order(plans.map(plan => plan.setup))
+  claim plans.has(result)
+  claim every plan in plans { result.is_as_close_as(plan) }
+  claim every plan in plans {
+    if plan.has_whole_ticks() {
+      result.has_whole_ticks() and is_no_harder_to_make(result.setup, plan.setup)
+    }
+  }
+
+  prove every plan in plans {
+    plan.worst_error().part >= 0 and plan.has_whole_ticks() == (plan.worst_error().part == 0)
+  } by {
+    exact_has_no_error(plan)
+  }
+
+  plans.first_where(plan => plan.is_exact()) else solver.closest(plans)[0]
 }
 
 // These are in order of preference: rings that work alone come first, and small ones before large.
 fn new_setups(head: Head, largest: Ring) -> List<Setup> {
-  claim every setup in result { setup.crank_ring <= largest }
+  claim every setup in result { can_be_made(setup, head, largest) }
+  claim every ring in 1..=largest { includes(result, ring, none) }
+  claim every ring in 1..=largest, plate in head.plates, partner in plate.rings {
+    if partner != ring { includes(result, ring, partner) }
+  }
+
+  claim is_in_order(result)
 
   owned = head.plates.flat_map(plate => plate.rings).sorted()
+  prove every plate in head.plates, partner in plate.rings { owned.has(partner) }
+
   var setups = List<Setup>()
-  for ring in 1..=largest { setups.push(Setup(ring)) }
   for ring in 1..=largest {
-    for partner in owned { setups.push(Setup(ring, partner)) }
+    invariant is_in_order(setups)
+    invariant every setup in setups { setup.plate_ring is none and setup.crank_ring < ring }
+
+    setups.push(Setup(ring))
+  }
+
+  for ring in 1..=largest {
+    invariant is_in_order(setups)
+    invariant every setup in setups { setup.plate_ring is none or setup.crank_ring < ring }
+    invariant every done in 1..ring, partner in owned {
+      if partner != done { includes(setups, done, partner) }
+    }
+
+    for at, partner in owned {
+      invariant is_in_order(setups)
+      invariant every setup in setups { setup.plate_ring is none or setup.crank_ring <= ring }
+      invariant every done in 1..ring, other in owned {
+        if other != done { includes(setups, done, other) }
+      }
+
+      invariant every other in owned[..at] {
+        if other != ring { includes(setups, ring, other) }
+      }
+
+      if partner != ring { setups.push(Setup(ring, partner)) }
+    }
   }
 
   setups
 }
 
+// Whether the cuts are a whole number of holes apart on such a ring.
+spec fn is_exact_alone(plan: Plan, holes: Int) -> Bool {
+  plan.job.part * plan.ratio * holes % plan.job.whole == 0
+}
+
+// Whether the crank's ring can be drilled, and the plate's ring, if any, is another that's owned.
+spec fn can_be_made(setup: Setup, head: Head, largest: Ring) -> Bool {
+  setup.crank_ring <= largest
+    and if setup.plate_ring is some(partner) {
+      partner != setup.crank_ring and any plate in head.plates { plate.rings.has(partner) }
+    }
+}
+
+spec fn is_no_harder_to_make(setup: Setup, other: Setup) -> Bool {
+  if (setup.plate_ring is none) == (other.plate_ring is none) {
+    setup.crank_ring <= other.crank_ring
+  } else {
+    setup.plate_ring is none
+  }
+}
+
 // The fewest holes in a ring that's exact by itself, however many that is.
 pub fn holes_for_exact(plan: Plan) -> Int {
+  claim result > 0 and is_exact_alone(plan, result)
+  claim every holes in 1..result { not is_exact_alone(plan, holes) }
+
   divisions = plan.job.whole / plan.job.whole.gcd(plan.job.part)
+  proof exact_rings_are_multiples(plan, divisions, divisions / divisions.gcd(plan.ratio))
   divisions / divisions.gcd(plan.ratio)
+}
+
+spec fn is_in_order(setups: [Setup]) -> Bool {
+  every first in 0..setups.size, later in first..setups.size {
+    is_no_harder_to_make(setups[first], setups[later])
+  }
 }

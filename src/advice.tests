@@ -1,5 +1,6 @@
 import ./fixtures { brown_and_sharpe }
 import ./job { Job }
+import ./typing { Shop, TypedJob }
 
 fn advice_for(divisions: Int, largest: Ring) -> Plan? {
   head = brown_and_sharpe()
@@ -22,8 +23,34 @@ test "if none is exact, the closest is suggested" {
 
 test "a ring that gets no closer isn't suggested" { expect advice_for(127, largest: 47) is none }
 
+test "with the ring made, the job comes out as promised" (shop: Shop, typed: TypedJob) {
+  job = typed.meaning() else return
+  var head = shop.head()
+  better = ring_worth_making(head, solver.solve(head, job), shop.largest_ring) else return
+  partner = better.setup.plate_ring else head.plates[0].rings[0]
+  at = head.plates.find_where(plate => plate.rings.has(partner)) else panic("the partner is owned")
+  head.plates[at].rings.push(better.setup.crank_ring)
+
+  error = solver.solve(head, job).worst_error()
+  expect not error.is_less_than(better.worst_error())
+    and not better.worst_error().is_less_than(error)
+}
+
 test "an exact ring has the holes that the crank's fraction of a turn needs" {
   // 12°35' is 151/108 turns of the crank.
   job = Job { cuts: 2, part: 755, whole: 21_600 }
   expect holes_for_exact(Plan { job, ratio: 40, setup: Setup(15) }) == 108
+}
+
+test "an exact ring is the first that trying every size finds" {
+  for whole in 2..=48 {
+    for part in 1..whole {
+      for ratio in [1, 6, 40, 90] {
+        var holes = 1
+        while part * ratio * holes % whole != 0 { holes += 1 }
+        plan = Plan { job: Job { cuts: 2, part, whole }, ratio, setup: Setup(15) }
+        expect holes_for_exact(plan) == holes
+      }
+    }
+  }
 }

@@ -93,12 +93,14 @@ fn owned_setups(head: Head) -> List<Setup> {
 // Returns the plans that share the smallest worst error.
 pub fn closest(plans: [Plan]) -> List<Plan> {
   require not plans.is_empty()
+  claim not result.is_empty()
   claim every plan in result { plans.has(plan) }
   claim every plan in result, other in plans { plan.worst_error().is_at_most(other.worst_error()) }
 
   var best = List<Plan>(), least = plans[0].worst_error()
   for at, plan in plans {
     invariant every kept in best { plans.has(kept) and kept.worst_error().is_at_most(least) }
+    invariant if at == 0 { least == plans[0].worst_error() } else { not best.is_empty() }
     invariant every other in plans[..at] { least.is_at_most(other.worst_error()) }
 
     worst = plan.worst_error()
@@ -151,7 +153,7 @@ spec fn can_be_exact(head: Head, job: Job, first: Int, second: Int) -> Bool {
   }
 }
 
-spec fn includes(setups: [Setup], crank_ring: Ring, plate_ring: Ring?) -> Bool {
+pub spec fn includes(setups: [Setup], crank_ring: Ring, plate_ring: Ring?) -> Bool {
   any setup in setups { setup.has_rings(crank_ring, plate_ring) }
 }
 

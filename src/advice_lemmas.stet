@@ -1,0 +1,73 @@
+// The number theory behind `holes_for_exact`.
+part of advice
+
+// A common divisor of two numbers `a` and `b` that's also `x * a + y * b`.
+spec data Bezout { divisor: Int, x: Int, y: Int, a_times: Int, b_times: Int }
+
+spec fn bezout(a: Int, b: Int) -> Bezout {
+  require a > 0, b >= 0
+  claim result.divisor > 0 and result.divisor == result.x * a + result.y * b
+  claim a == result.a_times * result.divisor and b == result.b_times * result.divisor
+  decreases b
+
+  if b == 0 {
+    return Bezout { divisor: a, x: 1, y: 0, a_times: 1, b_times: 0 }
+  }
+
+  rest = bezout(b, a % b)
+  Bezout {
+    divisor: rest.divisor,
+    x: rest.y,
+    y: rest.x - a / b * rest.y,
+    a_times: a / b * rest.a_times + rest.b_times,
+    b_times: rest.a_times,
+  }
+}
+
+proof fn gcd_is_bezouts(a: Parts, b: Parts) {
+  claim a.gcd(b) == bezout(a, b).divisor
+
+  found = bezout(a, b)
+  gcd = a.gcd(b)
+  division_is_unique(a, found.divisor, found.a_times, 0)
+  division_is_unique(b, found.divisor, found.b_times, 0)
+  prove found.divisor <= a
+  prove gcd % found.divisor == 0
+  prove found.divisor == (found.x * (a / gcd) + found.y * (b / gcd)) * gcd
+  prove gcd <= found.divisor
+}
+
+// `n` times the fraction `part / whole` is a whole number just when its lowest denominator divides
+// `n`.
+proof fn lowest_terms(whole: Parts, part: Parts, lowest: Int, n: Int) {
+  require lowest == whole / whole.gcd(part), n >= 0
+  claim 0 < lowest <= whole
+  claim (part * n % whole == 0) == (n % lowest == 0)
+
+  found = bezout(whole, part)
+  gcd_is_bezouts(whole, part)
+  division_is_unique(whole, found.divisor, found.a_times, 0)
+  if n % lowest == 0 {
+    division_is_unique(part * n, whole, found.b_times * (n / lowest), 0)
+  }
+
+  if part * n % whole == 0 {
+    turns = part * n / whole
+    prove found.b_times * n == lowest * turns
+    division_is_unique(n, lowest, found.x * n + found.y * turns, 0)
+  }
+}
+
+proof fn exact_rings_are_multiples(plan: Plan, divisions: Int, fewest: Int) {
+  require divisions == plan.job.whole / plan.job.whole.gcd(plan.job.part)
+  require fewest == divisions / divisions.gcd(plan.ratio)
+  claim fewest > 0
+  claim every holes in 1..=fewest { is_exact_alone(plan, holes) == (holes == fewest) }
+
+  lowest_terms(plan.job.whole, plan.job.part, divisions, 0)
+  lowest_terms(divisions, plan.ratio, fewest, 0)
+  prove every holes in 1..=fewest { is_exact_alone(plan, holes) == (holes == fewest) } by {
+    lowest_terms(plan.job.whole, plan.job.part, divisions, plan.ratio * holes)
+    lowest_terms(divisions, plan.ratio, fewest, holes)
+  }
+}
