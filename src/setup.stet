@@ -29,6 +29,10 @@ pub fn Setup.new(crank_ring: Ring, plate_ring: Ring? = none) -> Setup {
 // The places where the plate can stop. A locked plate has one.
 pub fn Setup.plate_stops(self) -> Ring { @plate_ring else 1 }
 
+pub spec fn Setup.ring_count(self) -> Int {
+  if @plate_ring is none { 1 } else { 2 }
+}
+
 pub spec fn Setup.has_rings(self, crank_ring: Int, plate_ring: Ring?) -> Bool {
   @crank_ring == crank_ring and @plate_ring == plate_ring
 }

@@ -24,6 +24,17 @@ pub fn solve(head: Head, job: Job) -> Plan {
     }
   }
 
+  // Among those that are as close, one ring beats two, and then the least effort wins.
+  claim every setup in owned_setups(head) {
+    other = Plan { job, ratio: head.ratio, setup }
+    if other.is_as_close_as(result) {
+      result.setup.ring_count() <= setup.ring_count()
+        and if result.setup.ring_count() == setup.ring_count() { effort(result) <= effort(other) }
+    }
+  }
+
+  claim owned_setups(head).has(result.setup)
+
   setups = owned_setups(head)
   plans = setups.map(setup => Plan { job, ratio: head.ratio, setup })
   prove every plan in plans {
@@ -45,6 +56,34 @@ pub fn solve(head: Head, job: Job) -> Plan {
   best
 }
 
+// The same rings get the same plan, however the plates and their rings are listed.
+pub proof fn listing_order_is_ignored(head: Head, other: Head, job: Job) {
+  require head.ratio == other.ratio and has_plates_of(head, other) and has_plates_of(other, head)
+  claim if solve(head, job) returns plan {
+    if solve(other, job) returns again { plan == again }
+  }
+
+  if solve(head, job) returns plan {
+    if solve(other, job) returns again {
+      prove is_owned(plan.setup, other) and is_owned(again.setup, head)
+      prove includes(owned_setups(other), plan.setup.crank_ring, plan.setup.plate_ring)
+      prove includes(owned_setups(head), again.setup.crank_ring, again.setup.plate_ring)
+      prove owned_setups(other).has(plan.setup) and owned_setups(head).has(again.setup)
+      prove plan.is_as_close_as(again) and again.is_as_close_as(plan)
+      prove plan.setup.ring_count() == again.setup.ring_count()
+      prove effort(plan) == effort(again)
+    }
+  }
+}
+
+spec fn has_plates_of(head: Head, other: Head) -> Bool {
+  every wanted in other.plates {
+    any plate in head.plates {
+      every ring in wanted.rings { plate.rings.has(ring) }
+    }
+  }
+}
+
 // Exact comes before approximate, then closer before further, then one ring before two.
 fn preferred(plans: [Plan]) -> Plan {
   claim plans.has(result)
@@ -56,6 +95,14 @@ fn preferred(plans: [Plan]) -> Plan {
   }
 
   claim every plan in plans { result.is_as_close_as(plan) }
+  claim every plan in plans {
+    if plan.is_as_close_as(result) {
+      result.setup.ring_count() <= plan.setup.ring_count()
+        and if result.setup.ring_count() == plan.setup.ring_count() {
+          effort(result) <= effort(plan)
+        }
+    }
+  }
 
   prove every plan in plans {
     plan.worst_error().part >= 0 and plan.has_whole_ticks() == (plan.worst_error().part == 0)
@@ -72,6 +119,7 @@ fn preferred(plans: [Plan]) -> Plan {
 // Each ring alone, and each two rings of a plate, both ways around.
 fn owned_setups(head: Head) -> List<Setup> {
   claim every setup in result { is_owned(setup, head) }
+  claim every setup in result { setup == Setup(setup.crank_ring, setup.plate_ring) }
   claim every plate in head.plates, ring in plate.rings { includes(result, ring, none) }
   claim every plate in head.plates, first in plate.rings, second in plate.rings {
     if first != second { includes(result, first, second) }
@@ -96,12 +144,18 @@ pub fn closest(plans: [Plan]) -> List<Plan> {
   claim not result.is_empty()
   claim every plan in result { plans.has(plan) }
   claim every plan in result, other in plans { plan.worst_error().is_at_most(other.worst_error()) }
+  claim every plan in plans, kept in result {
+    if plan.is_as_close_as(kept) { result.has(plan) }
+  }
 
   var best = List<Plan>(), least = plans[0].worst_error()
   for at, plan in plans {
     invariant every kept in best { plans.has(kept) and kept.worst_error().is_at_most(least) }
     invariant if at == 0 { least == plans[0].worst_error() } else { not best.is_empty() }
     invariant every other in plans[..at] { least.is_at_most(other.worst_error()) }
+    invariant every other in plans[..at] {
+      if other.worst_error().is_at_most(least) { best.has(other) }
+    }
 
     worst = plan.worst_error()
     if worst.is_less_than(least) {
@@ -117,6 +171,7 @@ pub fn closest(plans: [Plan]) -> List<Plan> {
 
 fn easiest(plans: [Plan]) -> Plan {
   claim plans.has(result)
+  claim every plan in plans { effort(result) <= effort(plan) }
 
   plans.min_by(effort) else panic("every head has a ring")
 }
@@ -128,6 +183,9 @@ data Effort { backward_moves: Int, holes_to_count: Int, plate_stops: Int, crank_
 Effort is Ordered
 
 fn effort(plan: Plan) -> Effort {
+  claim result.crank_ring == plan.setup.crank_ring
+    and result.plate_stops == plan.setup.plate_stops()
+
   moves = plan.moves()
   crank_ring = plan.setup.crank_ring
   Effort {
