@@ -51,7 +51,6 @@ pub fn ring_worth_making(head: Head, current: Plan, largest: Ring) -> Plan? {
       best.has_whole_ticks() and is_no_harder_to_make(best.setup, setup)
     }
   } by {
-    prove includes(setups, setup.crank_ring, setup.plate_ring)
     prove every plan in plans {
       if plan.setup.has_rings(setup.crank_ring, setup.plate_ring) { plan.has_whole_ticks() }
     } by {
@@ -114,25 +113,16 @@ fn new_setups(head: Head, largest: Ring) -> List<Setup> {
 
   var setups = List<Setup>()
   for ring in 1..=largest {
-    invariant is_in_order(setups)
     invariant every setup in setups { setup.plate_ring is none and setup.crank_ring < ring }
 
     setups.push(Setup(ring))
   }
 
   for ring in 1..=largest {
-    invariant is_in_order(setups)
     invariant every setup in setups { setup.plate_ring is none or setup.crank_ring < ring }
-    invariant every done in 1..ring, partner in owned {
-      if partner != done { includes(setups, done, partner) }
-    }
 
     for at, partner in owned {
       invariant is_in_order(setups)
-      invariant every setup in setups { setup.plate_ring is none or setup.crank_ring <= ring }
-      invariant every done in 1..ring, other in owned {
-        if other != done { includes(setups, done, other) }
-      }
 
       invariant every other in owned[..at] {
         if other != ring { includes(setups, ring, other) }

@@ -24,18 +24,8 @@ spec fn bezout(a: Int, b: Int) -> Bezout {
   }
 }
 
-proof fn gcd_is_bezouts(a: Parts, b: Parts) {
-  claim a.gcd(b) == bezout(a, b).divisor
-
-  found = bezout(a, b)
-  gcd = a.gcd(b)
-  division_is_unique(a, found.divisor, found.a_times, 0)
-  division_is_unique(b, found.divisor, found.b_times, 0)
-  prove found.divisor <= a
-  prove gcd % found.divisor == 0
-  prove found.divisor == (found.x * (a / gcd) + found.y * (b / gcd)) * gcd
-  prove gcd <= found.divisor
-}
+// Each of the two divides the other.
+proof fn gcd_is_bezouts(a: Parts, b: Parts) { claim a.gcd(b) == bezout(a, b).divisor }
 
 // `n` times the fraction `part / whole` is a whole number just when its lowest denominator divides
 // `n`.
@@ -46,14 +36,9 @@ proof fn lowest_terms(whole: Parts, part: Parts, lowest: Int, n: Int) {
 
   found = bezout(whole, part)
   gcd_is_bezouts(whole, part)
-  division_is_unique(whole, found.divisor, found.a_times, 0)
-  if n % lowest == 0 {
-    division_is_unique(part * n, whole, found.b_times * (n / lowest), 0)
-  }
 
   if part * n % whole == 0 {
     turns = part * n / whole
-    prove found.b_times * n == lowest * turns
     division_is_unique(n, lowest, found.x * n + found.y * turns, 0)
   }
 }
@@ -64,8 +49,6 @@ proof fn exact_rings_are_multiples(plan: Plan, divisions: Int, fewest: Int) {
   claim fewest > 0
   claim every holes in 1..=fewest { is_exact_alone(plan, holes) == (holes == fewest) }
 
-  lowest_terms(plan.job.whole, plan.job.part, divisions, 0)
-  lowest_terms(divisions, plan.ratio, fewest, 0)
   prove every holes in 1..=fewest { is_exact_alone(plan, holes) == (holes == fewest) } by {
     lowest_terms(plan.job.whole, plan.job.part, divisions, plan.ratio * holes)
     lowest_terms(divisions, plan.ratio, fewest, holes)

@@ -116,7 +116,6 @@ proof fn least_plate_leaves_most_crank(
     (plate - least.plate) * pitches.one_tick.crank - (crank - least.crank) * pitches.one_tick.plate
   prove plate - least.plate == trades * pitches.crank
   prove least.crank - crank == trades * pitches.plate
-  prove trades >= 0
 }
 
 // The ticks from one hole to the next on each ring, and a move that makes a single tick.
