@@ -4,6 +4,8 @@ import ./job { Job }
 import ./plan { Plan, exact_has_no_error, exact_holes_are_found, same_rings_same_error }
 import ./setup { Setup }
 
+part solver_lemmas
+
 pub fn solve(head: Head, job: Job) -> Plan {
   claim result.job == job and result.ratio == head.ratio and is_owned(result.setup, head)
 
@@ -127,9 +129,19 @@ fn owned_setups(head: Head) -> List<Setup> {
 
   var setups = List<Setup>()
   for plate in head.plates {
-    for crank_ring in plate.rings {
+    for done, crank_ring in plate.rings {
+      // Without these two invariants, the proof needs a long search.
+      invariant every first in plate.rings[..done], second in plate.rings {
+        if first != second { includes(setups, first, second) }
+      }
+
       setups.push(Setup(crank_ring))
-      for plate_ring in plate.rings {
+      for at, plate_ring in plate.rings {
+        // The same, for this crank ring.
+        invariant every second in plate.rings[..at] {
+          if crank_ring != second { includes(setups, crank_ring, second) }
+        }
+
         if plate_ring != crank_ring { setups.push(Setup(crank_ring, plate_ring)) }
       }
     }
@@ -213,40 +225,4 @@ spec fn can_be_exact(head: Head, job: Job, first: Int, second: Int) -> Bool {
 
 pub spec fn includes(setups: [Setup], crank_ring: Ring, plate_ring: Ring?) -> Bool {
   any setup in setups { setup.has_rings(crank_ring, plate_ring) }
-}
-
-proof fn counts_as_exact(head: Head, plan: Plan) {
-  require plan.ratio == head.ratio
-  claim if can_be_exact(head, plan.job, plan.setup.crank_ring, plan.setup.plate_stops()) {
-    plan.has_whole_ticks()
-  }
-
-  prove every a: Int, b: Int {
-    if plan.setup.adds_up(a, b, plan.job.part * plan.ratio, plan.job.whole) {
-      plan.has_whole_ticks()
-    }
-  } by {
-    exact_holes_are_found(plan, a, b)
-  }
-}
-
-// A plan that's as close as all that are listed is as close as any other on the same rings.
-pub proof fn closest_of_listed(best: Plan, listed: [Plan], other: Plan) {
-  require every plan in listed {
-    plan.job == other.job and plan.ratio == other.ratio and best.is_as_close_as(plan)
-  }
-
-  require any plan in listed {
-    plan.setup.has_rings(other.setup.crank_ring, other.setup.plate_ring)
-  }
-
-  claim best.is_as_close_as(other)
-
-  prove every plan in listed {
-    if plan.setup.has_rings(other.setup.crank_ring, other.setup.plate_ring) {
-      best.is_as_close_as(other)
-    }
-  } by {
-    same_rings_same_error(plan, other)
-  }
 }
