@@ -39,6 +39,11 @@ pub fn motions(move: Move, setup: Setup, slack: Slack) -> List<Motion> {
     }
   }
 
+  // It doesn't overshoot by a hole more than the slack needs.
+  claim every motion in result {
+    if motion is :plate_take_up(holes) { (holes - 1) * 360 < slack * setup.plate_stops() }
+  }
+
   // Each motion goes the way that its name says.
   claim every motion in result { motion.holes() > 0 }
 
@@ -65,6 +70,11 @@ test "a backward move overshoots by the slack, rounded up to a whole hole" {
   expect motions(move, Setup(23, 33), 90)
     == [:crank_forward(21), :plate_back(20), :plate_take_up(9)]
   expect motions(move, Setup(23, 33), 1) == [:crank_forward(21), :plate_back(12), :plate_take_up(1)]
+}
+
+test "slack that's a whole number of holes isn't rounded up" {
+  expect motions(Move { crank: 2, plate: -1 }, Setup(3, 20), 90)
+    == [:crank_forward(2), :plate_back(6), :plate_take_up(5)]
 }
 
 test "a forward move has no extra motions" {
