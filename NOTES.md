@@ -28,8 +28,10 @@
 - Cuts may go on past one turn. Their angles are printed without the whole turns.
 - If the rings are so coarse that a cut falls on the one before, the checklist comes with a warning.
 - The ring worth making is the smallest that's exact alone, or else the smallest that's exact beside
-  an owned ring, or else the one that gets closest. None is suggested if none gets closer.
+  an owned ring, or else the one that gets closest. Ties go to a ring that works alone, then to the
+  smallest, then to the smallest partner. None is suggested if none gets closer.
 - Angles and errors are those of the work, to a tenth of a second. An error never prints as zero.
+  A spacing that rounds to nothing or to a whole turn is printed as 0°00'00.0".
 - The slack is rounded up to a whole hole.
 - To keep the arithmetic exact, a ring or a ratio is at most 10,000, a job has 2 to 1,000,000 cuts,
   and an angle is over 0 and under 360 degrees, with at most 12 decimal places on its last part.

@@ -53,23 +53,52 @@ It exits with 0 for an exact or an approximate answer, and with 2 for a bad argu
 
 ## What's proved
 
-These hold for every answer that it works out:
+These hold for every answer that it works out, from the rings and the job as it has read them.
+
+The choice of rings:
 
 - If your rings can make the spacing exactly, the answer is exact. If one ring can, it uses one.
-- It only uses rings that you own, and two rings only if they're on the same plate.
+- It only uses rings that you own, and two rings only if they differ and are on the same plate.
+- No other choice of your rings has a smaller worst error. If one ring is as close as two, it uses one.
+- The order in which you list the rings and plates doesn't change the choice, or the moves.
+
+The numbers on the checklist, for someone who counts off its turns and holes from the top:
+
+- Every motion is there, in order, and every cut is there once, in order. Each has its own line.
+- Each count ends in the hole that it names.
 - An exact answer puts every cut in its true place.
-- The moves for a full set of divisions total exactly one turn, even when they're approximate.
 - Errors never build up: no holes of the chosen rings are nearer to any cut's true place.
-- No other choice of your rings has a smaller worst error than an approximate answer.
-- A backward motion is followed by a forward one of at least the slack, and the move still ends
-  where it should.
-- A suggested ring is no larger than you can drill, and makes the worst error smaller.
+- Each cut's error is how far the counts leave it from its true place, and on which side. The worst
+  error is the largest of those.
+- Cuts that come to one turn end with the check, after exactly one turn, even when they're
+  approximate. No other job has the check.
+- Only the plate goes backward, and only if the move can't be made forward. The very next step goes
+  forward by the slack, rounded up to a whole hole.
+
+The ring worth making:
+
+- It's no larger than you can drill, and any ring that it's paired with is one that you own.
+- It makes the worst error smaller, and no other new ring, alone or beside one of yours, does better.
+  If none is suggested, none gets closer.
+- If a new ring could be exact, the suggestion is: the smallest that's exact alone, or else the
+  smallest that's exact beside one of yours.
+- Once you've made it and listed it, the job comes out at least as close as was promised.
+- The holes that an exact ring would need are the fewest that are exact on one ring.
 
 ## What's only tested
 
-Reading the arguments, and turning the moves into printed words, hole numbers and angles, are only
-tested. A model machinist follows the printed page on a head with backlash, and is compared with a
-search of every hole. Also only tested: that the suggested ring is the best one and is paired with a
-ring that you own, the holes that an exact ring would need, and the choice among equally close rings.
+The proofs start after the arguments are read, and stop before the numbers are put into words. So
+these are only tested:
 
-Overflow is checked at run time, and test/largest.sh runs the largest numbers that are accepted.
+- Reading the arguments, including that a typed angle such as `12x30deg` comes to one turn.
+- The words of every line, with the right numbers in them, and writing angles as degrees, minutes and
+  seconds. That includes the summary above the checklist, its warnings and the preparation.
+- Which choice of rings counts as the easiest when several are equally close, and which new ring is
+  suggested when several are equally close but not exact, or have more than one possible partner.
+
+For those, a model machinist (src/machinist.tests) types a command, follows the printed page on a
+head with backlash, and compares it with a search of every hole. Its rings have up to 49 holes, and
+a new one up to 200.
+
+It isn't proved that it always gives an answer. Overflow is checked at run time, and test/largest.sh
+runs the largest numbers that are accepted.
