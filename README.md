@@ -59,7 +59,8 @@ The choice of rings:
 
 - If your rings can make the spacing exactly, the answer is exact. If one ring can, it uses one.
 - It only uses rings that you own, and two rings only if they differ and are on the same plate.
-- No other choice of your rings has a smaller worst error. If one ring is as close as two, it uses one.
+- No other choice of your rings has a smaller worst error. If one ring is as close as two, it uses
+  one.
 - The order in which you list the rings and plates doesn't change the choice, or the moves.
 
 The numbers on the checklist, for someone who counts off its turns and holes from the top:
@@ -78,8 +79,8 @@ The numbers on the checklist, for someone who counts off its turns and holes fro
 The ring worth making:
 
 - It's no larger than you can drill, and any ring that it's paired with is one that you own.
-- It makes the worst error smaller, and no other new ring, alone or beside one of yours, does better.
-  If none is suggested, none gets closer.
+- It makes the worst error smaller, and no other new ring, alone or beside one of yours, does
+  better. If none is suggested, none gets closer.
 - If a new ring could be exact, the suggestion is: the smallest that's exact alone, or else the
   smallest that's exact beside one of yours.
 - Once you've made it and listed it, the job comes out at least as close as was promised.
@@ -91,8 +92,8 @@ The proofs start after the arguments are read, and stop before the numbers are p
 these are only tested:
 
 - Reading the arguments, including that a typed angle such as `12x30deg` comes to one turn.
-- The words of every line, with the right numbers in them, and writing angles as degrees, minutes and
-  seconds. That includes the summary above the checklist, its warnings and the preparation.
+- The words of every line, with the right numbers in them, and writing angles as degrees, minutes
+  and seconds. That includes the summary above the checklist, its warnings and the preparation.
 - Which choice of rings counts as the easiest when several are equally close, and which new ring is
   suggested when several are equally close but not exact, or have more than one possible partner.
 

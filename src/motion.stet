@@ -39,6 +39,13 @@ pub fn motions(move: Move, setup: Setup, slack: Slack) -> List<Motion> {
     }
   }
 
+  // Only a backward move has a backward motion, and what follows it is the take-up.
+  claim every at, motion in result {
+    if motion is :plate_back(_) {
+      move.plate < 0 and at + 1 < result.size and result[at + 1] is :plate_take_up(_)
+    }
+  }
+
   // It doesn't overshoot by a hole more than the slack needs.
   claim every motion in result {
     if motion is :plate_take_up(holes) { (holes - 1) * 360 < slack * setup.plate_stops() }

@@ -86,6 +86,9 @@ pub fn Plan.moves(self) -> List<Move> {
     @is_off_by(@error(cut), cut, crank_total(result[..cut]), plate_total(result[..cut]))
   }
 
+  // The plate only goes back in a move that no forward holes can make.
+  claim every move in result { move.plate >= 0 or not @setup.can_go_forward(move) }
+
   var moves = List<Move>()
   for cut in 0..@job.move_count() {
     invariant moves.size == cut

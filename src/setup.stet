@@ -57,6 +57,14 @@ pub spec fn Setup.ticks_in(self, crank: Int, plate: Int) -> Int {
   crank * @pitches.crank + plate * @pitches.plate
 }
 
+// Whether some forward holes on the two rings go as far as this move.
+pub spec fn Setup.can_go_forward(self, move: Move) -> Bool {
+  any crank: Size, plate: Size {
+    crank * @plate_stops() + plate * @crank_ring
+      == move.crank * @plate_stops() + move.plate * @crank_ring
+  }
+}
+
 // Returns a move of that many ticks. Both parts go forward if they can, and otherwise the plate
 // goes back. Either way, the plate moves as little as it can.
 pub fn Setup.move(self, ticks: Size) -> Move {
@@ -66,6 +74,7 @@ pub fn Setup.move(self, ticks: Size) -> Move {
   claim if @plate_ring is none { result.plate == 0 }
 
   // The plate only goes back if no forward holes make the move.
+  claim result.plate >= 0 or not @can_go_forward(result)
   claim every crank: Size, plate: Size {
     if @adds_up(crank, plate, ticks, @ticks_per_turn) { 0 <= result.plate <= plate }
   }
@@ -80,7 +89,10 @@ pub fn Setup.move(self, ticks: Size) -> Move {
     least_plate_leaves_most_crank(self, forward, ticks, crank, plate)
   }
 
-  if forward.crank >= 0 { forward } else { @pitches.shift_to_crank(forward, 1) }
+  move = if forward.crank >= 0 { forward } else { @pitches.shift_to_crank(forward, 1) }
+  proof forward_holes_add_up(self, move, ticks)
+
+  move
 }
 
 pub proof fn same_rings_same_ticks(setup: Setup, other: Setup) {
@@ -95,6 +107,20 @@ pub proof fn same_rings_same_ticks(setup: Setup, other: Setup) {
     == other.ticks_in(setup.pitches.one_tick.crank, setup.pitches.one_tick.plate)
       * other.tick_size()
   prove setup.tick_size() == other.tick_size()
+}
+
+proof fn forward_holes_add_up(setup: Setup, move: Move, ticks: Int) {
+  require setup.ticks_in(move.crank, move.plate) == ticks
+  claim if setup.can_go_forward(move) {
+    any crank: Size, plate: Size { setup.adds_up(crank, plate, ticks, setup.ticks_per_turn) }
+  }
+
+  prove every crank: Size, plate: Size {
+    if crank * setup.plate_stops() + plate * setup.crank_ring
+        == move.crank * setup.plate_stops() + move.plate * setup.crank_ring {
+      setup.adds_up(crank, plate, ticks, setup.ticks_per_turn)
+    }
+  }
 }
 
 proof fn least_plate_leaves_most_crank(
