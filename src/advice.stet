@@ -54,6 +54,7 @@ pub fn ring_worth_making(head: Head, current: Plan, largest: Ring) -> Plan? {
     prove every plan in plans {
       if plan.setup.has_rings(setup.crank_ring, setup.plate_ring) { plan.has_whole_ticks() }
     } by {
+      // The listed plan on the same rings is exact too.
       same_rings_same_error(plan, Plan { ..current, setup })
     }
   }
