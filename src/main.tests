@@ -119,6 +119,13 @@ test "cuts that fall in the same place get a warning" with scenarios {
   })
 }
 
+test "so do cuts that come round onto an earlier one" with scenarios {
+  word = each("359.9d", "3x179.9d", "13x29.99d")
+  with_tool(() => {
+    expect run_command("-r 15 {word}").stdout.contains("Warning: these rings are so coarse")
+  })
+}
+
 test "advice when an exact ring is too large to make" with scenarios {
   with_tool(() => {
     expect run_command("-r 47,49 251").stdout.lines()[4..6] == [
