@@ -92,6 +92,8 @@ fn follow_checklist(page: [Text], head: Head, job: Job, take machine: Machine) -
   }
 
   expect places.size == job.cuts
+  check_slots(page, job, places, turn)
+
   closes = i128(job.cuts) * job.part == job.whole
   expect page[page.size - 1].starts_with("[ ] Check") == closes
   if closes {
@@ -106,8 +108,14 @@ fn check_cautions(page: [Text], places: [Int]) {
   var moves = List<Int>()
   for at in 1..places.size { moves.push(places[at] - places[at - 1]) }
   expect page.count(line => line.contains("Don't move")) == moves.count(move => move == 0)
-  expect page.any(line => line.starts_with("Warning")) == moves.has(0)
   expect page.any(line => line.starts_with("The moves differ")) == (moves.min() != moves.max())
+}
+
+// The page warns just when the work ends up with fewer slots than were asked for.
+fn check_slots(page: [Text], job: Job, places: [Int], turn: Int) {
+  wanted = Set.of(List.filled_by(job.cuts, cut => i128(cut) * job.part % job.whole))
+  made = Set.of(places.map(place => place % turn))
+  expect page.any(line => line.starts_with("Warning")) == (made.size < wanted.size)
 }
 
 // A worst error of `size / crank_turn` turns of the crank, times the job's `whole`.
