@@ -26,7 +26,8 @@
 - A full circle ends with a move back to cut 1, as a check on the counting. Cuts that come to exactly
   one turn, such as `12x30deg`, are a full circle too.
 - Cuts may go on past one turn. Their angles are printed without the whole turns.
-- If the rings are so coarse that a cut falls on the one before, the checklist comes with a warning.
+- If the rings are so coarse that two cuts meant for different places fall in the same one, on any
+  turn, the checklist comes with a warning. Cuts that are meant to repeat, as in `24x12`, get none.
 - The ring worth making is the smallest that's exact alone, or else the smallest that's exact beside
   an owned ring, or else the one that gets closest. Ties go to a ring that works alone, then to the
   smallest, then to the smallest partner. None is suggested if none gets closer.

@@ -59,6 +59,37 @@ pub spec fn Plan.is_as_close_as(self, other: Plan) -> Bool {
   @worst_error().is_at_most(other.worst_error())
 }
 
+// Whether two cuts that are meant for different places fall in the same one, on any turn.
+pub fn Plan.merges_cuts(self) -> Bool {
+  claim result == any cut in 0..@job.cuts, earlier in 0..cut {
+    @made_at(cut) == @made_at(earlier) and @meant_for(cut) != @meant_for(earlier)
+  }
+
+  var wanted_at = Map<Int, i128>()
+  for cut in 0..@job.cuts {
+    invariant every done in 0..cut {
+      wanted_at.get(@made_at(done)) is some(wanted) and wanted == @meant_for(done)
+    }
+
+    invariant every tick, wanted in wanted_at {
+      any done in 0..cut { tick == @made_at(done) and wanted == @meant_for(done) }
+    }
+
+    tick = @stop(cut) % (@ratio * @setup.ticks_per_turn)
+    wanted = i128(cut) * @job.part % @job.whole
+    if wanted_at.get_or_insert(tick, wanted) != wanted { return true }
+  }
+
+  false
+}
+
+// Where a cut is made, in ticks, and its true place, in `job.whole`ths. Both leave out whole turns.
+spec fn Plan.made_at(self, cut: Int) -> Int {
+  @nearest_tick(cut) % (@ratio * @setup.ticks_per_turn)
+}
+
+spec fn Plan.meant_for(self, cut: Int) -> Int { cut * @job.part % @job.whole }
+
 // Returns the move after each cut.
 pub fn Plan.moves(self) -> List<Move> {
   // Every cut is reached.

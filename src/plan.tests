@@ -15,3 +15,8 @@ test "a cut that's halfway between two holes goes to the later one" {
   plan = Plan { job: Job.divisions(2), ratio: 1, setup: Setup(3) }
   expect plan.moves().map(move => move.crank) == [2, 1]
 }
+
+test "going over the same slots again on purpose doesn't merge any" {
+  job = Job { cuts: each(8, 21), part: 1, whole: 7 }
+  expect not Plan { job, ratio: 40, setup: Setup(20) }.merges_cuts()
+}

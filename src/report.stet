@@ -5,7 +5,7 @@ import ./checklist
 import ./head { Head, Ring }
 import ./job { Job }
 import ./plan { Plan }
-import ./setup { Move, Setup }
+import ./setup { Setup }
 import ./solver
 
 pub fn lines(head: Head, job: Job, largest_ring: Ring) -> List<Text> {
@@ -40,7 +40,7 @@ fn describe_approximation(plan: Plan) -> List<Text> {
     summary.push("The moves differ, so that errors don't build up. Read each one.")
   }
 
-  if moves.has(Move { crank: 0, plate: 0 }) {
+  if plan.merges_cuts() {
     summary.push("Warning: these rings are so coarse that some cuts fall in the same place.")
   }
 
