@@ -126,6 +126,14 @@ test "so do cuts that come round onto an earlier one" with scenarios {
   })
 }
 
+test "no cut is announced after the last one" with scenarios {
+  with_tool(() => {
+    page = page_for("-r 15 2000")
+    expect page[page.size - 3].starts_with("[ ] Cut 2000 ")
+    expect page[page.size - 2] == "    [ ] Don't move. No other hole is nearer."
+  })
+}
+
 test "advice when an exact ring is too large to make" with scenarios {
   with_tool(() => {
     expect run_command("-r 47,49 251").stdout.lines()[4..6] == [
