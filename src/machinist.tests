@@ -109,6 +109,10 @@ fn check_cautions(page: [Text], places: [Int]) {
   for at in 1..places.size { moves.push(places[at] - places[at - 1]) }
   expect page.count(line => line.contains("Don't move")) == moves.count(move => move == 0)
   expect page.any(line => line.starts_with("The moves differ")) == (moves.min() != moves.max())
+
+  // After the last cut, only the check speaks of one.
+  last_cut = page.find_last_where(line => line.starts_with("[ ] Cut")) else panic("there are cuts")
+  for line in page[last_cut + 1..] { expect line.contains("cut") == line.starts_with("[ ] Check") }
 }
 
 // The page warns just when the work ends up with fewer slots than were asked for.
