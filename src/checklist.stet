@@ -30,7 +30,7 @@ fn preparation(setup: Setup) -> List<Text> {
 fn describe_step(step: Step, plan: Plan) -> Text {
   match step {
     :count(count) => indented(describe_count(count))
-    :stay => indented("Don't move. The next cut falls on the one before.")
+    :stay => indented("Don't move. No other hole is nearer.")
     :cut(index) => describe_cut(index, plan)
     :check => "[ ] Check: the work has made exactly one turn, so cut 1 should line up again"
   }

@@ -9,7 +9,7 @@ part steps_lemmas
 
 pub type Step =
   | count(Count)
-  | stay             // The next cut falls on the one before.
+  | stay             // The pins are already in the nearest holes.
   | cut(index: Int)  // Cuts are counted from 0.
   | check            // The work is back at the first cut.
 
