@@ -134,6 +134,15 @@ test "no cut is announced after the last one" with scenarios {
   })
 }
 
+test "a spacing that's nearly nothing, or nearly a turn, isn't headed as zero" with scenarios {
+  with_tool(() => {
+    expect page_for("-r 15 0.04s")[0] == `2 cuts under 0.1" apart on a 40:1 head`
+    expect page_for("-r 15 0.05s")[0] == `2 cuts 0°00'00.1" apart on a 40:1 head`
+    expect page_for("-r 15 359d59m59.94s")[0] == `2 cuts 359°59'59.9" apart on a 40:1 head`
+    expect page_for("-r 15 359d59m59.95s")[0] == `2 cuts over 359°59'59.9" apart on a 40:1 head`
+  })
+}
+
 test "advice when an exact ring is too large to make" with scenarios {
   with_tool(() => {
     expect run_command("-r 47,49 251").stdout.lines()[4..6] == [
