@@ -36,6 +36,14 @@ fn is_error(part: i128, whole: i128, text: Str) -> Bool {
   if text.contains(`under 0.1"`) { tenths == 0 } else { tenths > 0 and tenths_in(text) == tenths }
 }
 
+// Nor does a spacing, and it keeps its size when it's nearly a whole turn.
+fn is_spacing(part: i128, whole: i128, text: Str) -> Bool {
+  tenths = nearest_tenth(part, whole)
+  text.starts_with("under") == (tenths == 0)
+    and text.starts_with("over") == (tenths == tenths_per_turn)
+    and tenths_in(text) == Int(tenths).clamp(1, tenths_per_turn - 1)
+}
+
 // Distances are in 1 / (crank_ring * plate_ring) of a turn of the crank.
 type Machine {
   crank_ring: Int,
@@ -235,7 +243,7 @@ fn check_heading(heading: Str, head: Head, job: Job) {
     expect cuts == "{job.cuts} divisions"
   } else {
     spacing = cuts.strip_prefix("{job.cuts} cuts ") else panic("the heading counts the cuts")
-    expect is_place(job.part, job.whole, spacing)
+    expect is_spacing(job.part, job.whole, spacing)
   }
 }
 

@@ -31,6 +31,13 @@ test "the finest angles that can be typed" {
   check_page(brown_and_sharpe(), Job { cuts: 30, part, whole: finest_division }, largest_ring: 30)
 }
 
+test "any spacing that's nearly nothing, or nearly a turn" (shop: Shop, thousandths: Medium) {
+  whole = 360 * 3600 * 1000
+  for part in [thousandths, whole - thousandths] {
+    check_page(shop.head(), Job { cuts: 3, part, whole }, shop.largest_ring)
+  }
+}
+
 fn shuffled(take head: Head, seed: u64) -> Head {
   var rng = random.new(seed), plates = head.plates
   rng.shuffle(edit plates)
