@@ -32,7 +32,7 @@
   an owned ring, or else the one that gets closest. Ties go to a ring that works alone, then to the
   smallest, then to the smallest partner. None is suggested if none gets closer.
 - Angles and errors are those of the work, to a tenth of a second. An error never prints as zero.
-  A spacing that rounds to nothing or to a whole turn is printed as 0°00'00.0".
+  A spacing that rounds to nothing or to a whole turn is under 0.1" or over 359°59'59.9".
 - The slack is rounded up to a whole hole.
 - To keep the arithmetic exact, a ring or a ratio is at most 10,000, a job has 2 to 1,000,000 cuts,
   and an angle is over 0 and under 360 degrees, with at most 12 decimal places on its last part.

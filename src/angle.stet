@@ -28,6 +28,14 @@ pub fn Angle.position_text(self) -> Text {
   format_tenths(Int(@tenths().floor_mod(tenths_per_turn)))
 }
 
+// Writes the angle between two cuts, which is never rounded to nothing or to a whole turn.
+pub fn Angle.spacing_text(self) -> Text {
+  tenths = Int(@tenths())
+  if tenths == 0 { return `under 0.1"` }
+  if tenths == tenths_per_turn { return "over {format_tenths(tenths - 1)}" }
+  format_tenths(tenths)
+}
+
 // Writes the size of an error, which is never rounded to nothing.
 pub fn Angle.size_text(self) -> Text {
   tenths = Int(@tenths().abs())

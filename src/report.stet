@@ -67,7 +67,7 @@ fn describe_job(job: Job) -> Text {
   if job.is_full_circle() { return "{job.cuts} divisions" }
 
   spacing = Angle { part: job.part, whole: job.whole }
-  "{job.cuts} cuts {spacing.position_text()} apart"
+  "{job.cuts} cuts {spacing.spacing_text()} apart"
 }
 
 fn describe_setup(setup: Setup) -> Text {
