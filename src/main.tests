@@ -154,6 +154,14 @@ test "advice when an exact ring is too large to make" with scenarios {
   })
 }
 
+test "a ring of over 999 holes is named as it has to be listed" with scenarios {
+  with_tool(() => {
+    expect page_for("-r 49 --largest-ring 2000 2x1009")[3]
+      == "Ring worth making: 1009 holes. It would be exact."
+    expect page_for("-r 49,1009 2x1009")[1] == "Exact, with the crank pin in the 1009-hole ring."
+  })
+}
+
 // Returns the lines that a command prints, which has to succeed.
 fn page_for(arguments: Str) -> List<Text> {
   outcome = run_command(arguments)
