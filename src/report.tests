@@ -2,6 +2,7 @@ import random
 import ./fixtures { brown_and_sharpe, head_with }
 import ./job { finest_division }
 import ./machinist
+import ./notation
 import ./typing { Shop, TypedJob }
 
 fn check_page(head: Head, job: Job, largest_ring: Ring) {
@@ -35,6 +36,14 @@ test "any spacing that's nearly nothing, or nearly a turn" (shop: Shop, thousand
   whole = 360 * 3600 * 1000
   for part in [thousandths, whole - thousandths] {
     check_page(shop.head(), Job { cuts: 3, part, whole }, shop.largest_ring)
+  }
+}
+
+test "any ring that the advice names is one ring to `-r`" (needed: Ring, largest_ring: Ring) {
+  page = lines(head_with([[1]], 1), Job { cuts: 2, part: 1, whole: max(needed, 2) }, largest_ring)
+  summary = page.join("\n").cut_text("\n\n").0.words().map(word => "{word}")
+  for at, word in summary {
+    if word.starts_with("hole") { expect notation.parse_plate(summary[at - 1]).rings.size == 1 }
   }
 }
 
