@@ -48,9 +48,9 @@ fn describe_approximation(plan: Plan) -> List<Text> {
 }
 
 fn describe_advice(head: Head, plan: Plan, largest_ring: Ring) -> List<Text> {
-  exact_ring = "An exact ring would need {advice.holes_for_exact(plan).with_commas()} holes."
+  exact_ring = "An exact ring would need {ring_size(advice.holes_for_exact(plan))}."
   better = advice.ring_worth_making(head, plan, largest_ring)
-    else return ["No new ring of up to {largest_ring.with_noun("hole")} gets closer.", exact_ring]
+    else return ["No new ring of up to {ring_size(largest_ring)} gets closer.", exact_ring]
 
   ring = "Ring worth making: {describe_new_ring(better.setup)}."
   if better.is_exact() { return ["{ring} It would be exact."] }
@@ -58,10 +58,13 @@ fn describe_advice(head: Head, plan: Plan, largest_ring: Ring) -> List<Text> {
 }
 
 fn describe_new_ring(setup: Setup) -> Text {
-  holes = setup.crank_ring.with_noun("hole")
+  holes = ring_size(setup.crank_ring)
   partner = setup.plate_ring else return holes
   "{holes}, on the same plate as your {partner}-hole ring"
 }
+
+// This has no commas, since `-r` would read 1,009 as two rings.
+fn ring_size(holes: Int) -> Text { holes.with_noun("hole").replace(",", "") }
 
 fn describe_job(job: Job) -> Text {
   if job.is_full_circle() { return "{job.cuts} divisions" }

@@ -12,5 +12,5 @@ holes=$(awk '/Crank forward [0-9]+ holes/ { total += $5 } END { print total }' o
 test "$holes" = $((9999 * 9973))
 
 "$PROGRAM" -r 37,39,41,43,47,49 --largest-ring 10000 9973 100x12.3456789d > out
-grep -q 'Ring worth making: 9,973 holes. It would be exact.' out
-grep -q 'An exact ring would need 10,000,000 holes.' out
+grep -q 'Ring worth making: 9973 holes. It would be exact.' out
+grep -q 'An exact ring would need 10000000 holes.' out
