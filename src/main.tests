@@ -162,6 +162,14 @@ test "a ring of over 999 holes is named as it has to be listed" with scenarios {
   })
 }
 
+test "a ring that's no use without a back pin says so" with scenarios {
+  with_tool(() => {
+    page = page_for("-r 47 -r 49 251")
+    expect page[1] == "Approximate, with the crank pin in the 49-hole ring."
+    expect page[4].starts_with("Ring worth making: 200") and page[4].contains("back pin")
+  })
+}
+
 // Returns the lines that a command prints, which has to succeed.
 fn page_for(arguments: Str) -> List<Text> {
   outcome = run_command(arguments)
