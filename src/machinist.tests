@@ -221,6 +221,9 @@ fn check_advice(page: [Text], head: Head, job: Job, current: Worst, largest_ring
   expect (suggestion is not none) == best.is_less(current)
   if suggestion is some(at) {
     expect integers_in(page[at]) == rings
+
+    // Unless the page asks for a back pin, the new ring keeps the promise by itself.
+    expect page[at].contains("back pin") == best.is_less(least_error(head, job, rings[0], 1))
     expect page[at].ends_with("It would be exact.") == (best.size == 0)
     if best.size == 0 { return }
     expect best.is_printed_as(head, job, page[at + 1].cut_text(". An exact").0)
