@@ -4,6 +4,9 @@
 - **Which rings can be combined?** SPEC.md doesn't say. A plate can't be changed in the middle of a
   move, so only two rings of the same plate are combined. The back pin is taken to reach any ring,
   though on some heads it only reaches the outer one.
+- **Should a head with no back pin get advice of its own?** SPEC.md takes it that two rings can be
+  combined, so the ring worth making may only help beside an owned one, and the page then says "if
+  you have a back pin". An option such as `--no-back-pin` could name the best single ring instead.
 - **What does an angle ask for?** The shop cuts evenly spaced slots, so an angle is taken as the
   spacing between cuts, and not as one position in an uneven pattern.
 - **Can the ratio be a fraction?** It's taken to be a whole number, as a single-start worm gives.

@@ -146,7 +146,7 @@ test "a spacing that's nearly nothing, or nearly a turn, isn't headed as zero" w
 test "advice when an exact ring is too large to make" with scenarios {
   with_tool(() => {
     expect run_command("-r 47,49 251").stdout.lines()[4..6] == [
-      "Ring worth making: 200 holes, on the same plate as your 49-hole ring.",
+      "Ring worth making: 200 holes, on the same plate as your 49-hole ring, if you have a back pin.",
       `It would bring the worst error down to 1.6". An exact ring would need 251 holes.`,
     ]
     expect run_command("-r 47,49 --largest-ring 40 251").stdout.lines()[4..6]

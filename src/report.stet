@@ -60,7 +60,7 @@ fn describe_advice(head: Head, plan: Plan, largest_ring: Ring) -> List<Text> {
 fn describe_new_ring(setup: Setup) -> Text {
   holes = ring_size(setup.crank_ring)
   partner = setup.plate_ring else return holes
-  "{holes}, on the same plate as your {partner}-hole ring"
+  "{holes}, on the same plate as your {partner}-hole ring, if you have a back pin"
 }
 
 // This has no commas, since `-r` would read 1,009 as two rings.
