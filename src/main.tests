@@ -86,6 +86,16 @@ test "two rings, with a backward move" with scenarios {
   })
 }
 
+test "the holes that take up the slack count in a tie" with scenarios {
+  with_tool(() => {
+    // With the crank on 39 it's 21 + 34 + 13 holes, and on 49 it's 28 + 28 + 10.
+    expect page_for("-r 39,49 364")[1].contains("crank pin in the 49-hole ring")
+
+    // With less slack, it's 21 + 22 + 1 against 28 + 19 + 1.
+    expect page_for("-r 39,49 --slack 1 364")[1].contains("crank pin in the 39-hole ring")
+  })
+}
+
 test "an approximation gives each cut's error" with scenarios {
   expected = """
     3 divisions on a 40:1 head
