@@ -172,17 +172,32 @@ fn effort(head: Head, job: Job, first: Int, second: Int) -> Effort {
     distance = place - replace(edit reached, place)
 
     // The plate goes forward if it can, and otherwise back, by as few holes as will do.
-    var plate = 0
+    var plate = 0, overshoot = 0
     while (distance - plate * first) % second != 0 { plate += 1 }
     if plate * first > distance {
       backward += 1
       plate -= second / pitch
+      while overshoot * 360 < head.slack * second { overshoot += 1 }
     }
 
-    holes += (distance - plate * first) / second % first + plate.abs()
+    holes += (distance - plate * first) / second % first
+    holes += (plate.abs() + overshoot) % second + overshoot % second
   }
 
   (backward, holes, second, first)
+}
+
+// The same, as it's counted off the page.
+fn printed_effort(page: [Text], crank_ring: Int, plate_ring: Int) -> Effort {
+  var holes = 0
+  for line in page {
+    (motion, some(_)) = line.cut_text(", to hole") else continue
+    for term in motion.split('+') {
+      if term.contains("hole") { holes += integers_in(term)[0] }
+    }
+  }
+
+  (page.count(line => line.contains("Plate back")), holes, plate_ring, crank_ring)
 }
 
 // Every new ring alone, and then beside each owned ring. Of those that get closest, it's the first.
@@ -292,7 +307,7 @@ pub fn check_page(page: [Text], head: Head, job: Job, largest_ring: Ring) {
     }
   }
 
-  expect ties.min() == effort(head, job, crank_ring, plate_ring)
+  expect ties.min() == printed_effort(page, crank_ring, plate_ring)
   expect page[1].starts_with("Exact") == (error.size == 0)
   if error.size > 0 {
     expect error.is_printed_as(head, job, page[2])
