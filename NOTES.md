@@ -23,7 +23,8 @@
 
 ## Other rules
 - Among equally close choices, one ring beats two. Then come the fewest backward moves, the fewest
-  holes to count and the smallest rings. The order in which rings are listed doesn't matter.
+  holes to count and the smallest rings. The holes are those on the checklist, with the slack's and
+  without whole turns. The order in which rings are listed doesn't matter.
 - Only the plate ever goes backward, and only when the move can't be made forward on those rings.
 - The first cut is the datum. A later cut that's halfway between two stops goes to the later one.
 - A full circle ends with a move back to cut 1, as a check on the counting. Cuts that come to exactly

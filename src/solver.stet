@@ -1,8 +1,9 @@
 // Chooses the rings for a job.
-import ./head { Head, Ring }
+import ./head { Head, Ring, Slack }
 import ./job { Job }
 import ./plan { Plan, exact_has_no_error, exact_holes_are_found, same_rings_same_error }
 import ./setup { Setup }
+import ./steps { steps }
 
 part solver_lemmas
 
@@ -31,7 +32,9 @@ pub fn solve(head: Head, job: Job) -> Plan {
     other = Plan { job, ratio: head.ratio, setup }
     if other.is_as_close_as(result) {
       result.setup.ring_count() <= setup.ring_count()
-        and if result.setup.ring_count() == setup.ring_count() { effort(result) <= effort(other) }
+        and if result.setup.ring_count() == setup.ring_count() {
+          effort(result, head.slack) <= effort(other, head.slack)
+        }
     }
   }
 
@@ -47,7 +50,7 @@ pub fn solve(head: Head, job: Job) -> Plan {
     counts_as_exact(head, plan)
   }
 
-  best = preferred(plans)
+  best = preferred(plans, head.slack)
   prove every setup: Setup {
     if is_owned(setup, head) { best.is_as_close_as(Plan { job, ratio: head.ratio, setup }) }
   } by {
@@ -60,7 +63,8 @@ pub fn solve(head: Head, job: Job) -> Plan {
 
 // The same rings get the same plan, however the plates and their rings are listed.
 pub proof fn listing_order_is_ignored(head: Head, other: Head, job: Job) {
-  require head.ratio == other.ratio and has_plates_of(head, other) and has_plates_of(other, head)
+  require head.ratio == other.ratio and head.slack == other.slack
+  require has_plates_of(head, other) and has_plates_of(other, head)
   claim if solve(head, job) returns plan {
     if solve(other, job) returns again { plan == again }
   }
@@ -73,7 +77,7 @@ pub proof fn listing_order_is_ignored(head: Head, other: Head, job: Job) {
       prove owned_setups(other).has(plan.setup) and owned_setups(head).has(again.setup)
       prove plan.is_as_close_as(again) and again.is_as_close_as(plan)
       prove plan.setup.ring_count() == again.setup.ring_count()
-      prove effort(plan) == effort(again)
+      prove effort(plan, head.slack) == effort(again, head.slack)
     }
   }
 }
@@ -87,7 +91,7 @@ spec fn has_plates_of(head: Head, other: Head) -> Bool {
 }
 
 // Exact comes before approximate, then closer before further, then one ring before two.
-fn preferred(plans: [Plan]) -> Plan {
+fn preferred(plans: [Plan], slack: Slack) -> Plan {
   claim plans.has(result)
   claim every plan in plans {
     if plan.has_whole_ticks() {
@@ -101,7 +105,7 @@ fn preferred(plans: [Plan]) -> Plan {
     if plan.is_as_close_as(result) {
       result.setup.ring_count() <= plan.setup.ring_count()
         and if result.setup.ring_count() == plan.setup.ring_count() {
-          effort(result) <= effort(plan)
+          effort(result, slack) <= effort(plan, slack)
         }
     }
   }
@@ -115,7 +119,7 @@ fn preferred(plans: [Plan]) -> Plan {
   exact = plans.filter(plan => plan.is_exact())
   best = if exact.is_empty() { closest(plans) } else { exact }
   on_one_ring = best.filter(plan => plan.setup.plate_ring is none)
-  easiest(if on_one_ring.is_empty() { best } else { on_one_ring })
+  easiest(if on_one_ring.is_empty() { best } else { on_one_ring }, slack)
 }
 
 // Each ring alone, and each two rings of a plate, both ways around.
@@ -181,11 +185,11 @@ pub fn closest(plans: [Plan]) -> List<Plan> {
   best
 }
 
-fn easiest(plans: [Plan]) -> Plan {
+fn easiest(plans: [Plan], slack: Slack) -> Plan {
   claim plans.has(result)
-  claim every plan in plans { effort(result) <= effort(plan) }
+  claim every plan in plans { effort(result, slack) <= effort(plan, slack) }
 
-  plans.min_by(effort) else panic("every head has a ring")
+  plans.min_by(plan => effort(plan, slack)) else panic("every head has a ring")
 }
 
 // What makes a plan tiresome, worst first. The rings settle ties, so that the order in which they
@@ -194,17 +198,18 @@ data Effort { backward_moves: Int, holes_to_count: Int, plate_stops: Int, crank_
 
 Effort is Ordered
 
-fn effort(plan: Plan) -> Effort {
+fn effort(plan: Plan, slack: Slack) -> Effort {
   claim result.crank_ring == plan.setup.crank_ring
     and result.plate_stops == plan.setup.plate_stops()
 
-  moves = plan.moves()
-  crank_ring = plan.setup.crank_ring
+  checklist = steps(plan, slack)
   Effort {
-    backward_moves: moves.count(move => move.plate < 0),
-    holes_to_count: moves.sum(move => move.crank % crank_ring + move.plate.abs()),
+    backward_moves: checklist.count(
+      step => step is :count(count) and count.motion is :plate_back(_)
+    ),
+    holes_to_count: checklist.sum(step => if step is :count(count) { count.holes } else { 0 }),
     plate_stops: plan.setup.plate_stops(),
-    crank_ring,
+    crank_ring: plan.setup.crank_ring,
   }
 }
 
