@@ -120,6 +120,11 @@ pub fn Plan.moves(self) -> List<Move> {
   // The plate only goes back in a move that no forward holes can make.
   claim every move in result { move.plate >= 0 or not @setup.can_go_forward(move) }
 
+  // A locked plate never moves, and no move takes any other a whole turn.
+  claim every move in result {
+    if @setup.plate_ring is some(ring) { -ring < move.plate < ring } else { move.plate == 0 }
+  }
+
   var moves = List<Move>()
   for cut in 0..@job.move_count() {
     invariant moves.size == cut

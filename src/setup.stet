@@ -72,6 +72,7 @@ pub fn Setup.move(self, ticks: Size) -> Move {
   claim @ticks_in(result.crank, result.plate) == ticks
   claim result.crank >= 0
   claim if @plate_ring is none { result.plate == 0 }
+  claim -@plate_stops() < result.plate < @plate_stops()
 
   // The plate only goes back if no forward holes make the move.
   claim result.plate >= 0 or not @can_go_forward(result)
