@@ -83,6 +83,13 @@ fn Pins.add_counts(edit self, edit steps: List<Step>, move: Move, setup: Setup, 
   claim takes_up_slack(steps, setup, slack)
   claim only_adds_counts(old steps, steps, motions(move, setup, slack), setup)
 
+  // It says to stay just when there's nothing to count, and then it says nothing else.
+  claim if move.crank == 0 and move.plate == 0 {
+    steps == old steps + [:stay]
+  } else {
+    every at in (old steps).size..steps.size { steps[at] is :count(_) }
+  }
+
   needed = motions(move, setup, slack)
   if needed.is_empty() {
     steps.push(:stay)
