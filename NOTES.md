@@ -10,6 +10,9 @@
 - **What does an angle ask for?** The shop cuts evenly spaced slots, so an angle is taken as the
   spacing between cuts, and not as one position in an uneven pattern.
 - **Can the ratio be a fraction?** It's taken to be a whole number, as a single-start worm gives.
+- **How much closer makes a ring worth making?** SPEC.md gives no tolerance, so any gain counts, even
+  from one error that's under 0.1" to another, as for `10d0m2s` on the Brown & Sharpe plates. It
+  could say instead that no ring is worth making below some error.
 
 ## Rules that must always hold
 1. If my rings can do the job exactly, I'm never given an approximation. If one ring can, I'm never

@@ -75,6 +75,7 @@ The numbers on the checklist, for someone who counts off its turns and holes fro
   approximate. No other job has the check.
 - Only the plate goes backward, and only if the move can't be made forward. The very next step goes
   forward by the slack, rounded up to a whole hole.
+- A locked plate never moves. Slack aside, no move takes the plate a whole turn either way.
 
 The ring worth making:
 
@@ -83,7 +84,8 @@ The ring worth making:
   better. If none is suggested, none gets closer.
 - If a new ring could be exact, the suggestion is: the smallest that's exact alone, or else the
   smallest that's exact beside one of yours.
-- Once you've made it and listed it, the job comes out at least as close as was promised.
+- Once you've made it and listed it, on its partner's plate if it has one, the job comes out at
+  least as close as was promised. A ring with a partner needs a back pin.
 - The holes that an exact ring would need are the fewest that are exact on one ring.
 
 ## What's only tested
@@ -94,6 +96,7 @@ these are only tested:
 - Reading the arguments, including that a typed angle such as `12x30deg` comes to one turn.
 - The words of every line, with the right numbers in them, and writing angles as degrees, minutes
   and seconds. That includes the summary above the checklist, its warnings and the preparation.
+  Whether two cuts fall in the same place is proved, but not that the warning is then printed.
 - Which choice of rings counts as the easiest when several are equally close, and which new ring is
   suggested when several are equally close but not exact, or have more than one possible partner.
 
