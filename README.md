@@ -44,7 +44,8 @@ These rings can't make 127 divisions exactly:
 
 | Option | Meaning |
 |-|-|
-| `-r 15,16,17` | the rings of one plate. If your head has no back pin, give each ring its own `-r` |
+| `-r 15,16,17` | the rings of one plate |
+| `--no-back-pin` | your head has no back pin. The plate stays locked, each job uses one ring, and the ring worth making works alone |
 | `--ratio 90` | turns of the crank for one turn of the work (40 by default) |
 | `--slack 45` | how far a backward move overshoots, in degrees of the crank (90). It has to be at least your worm's backlash |
 | `--largest-ring 100` | the most holes that you could drill in a new ring (200) |

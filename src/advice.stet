@@ -17,6 +17,9 @@ pub fn ring_worth_making(head: Head, current: Plan, largest: Ring) -> Plan? {
       and not current.is_as_close_as(better)
   }
 
+  // Without a back pin, the new ring works alone.
+  claim if result is some(better) { head.has_back_pin or better.setup.plate_ring is none }
+
   // No new ring does better than the one that's suggested, or than `current` if none is.
   claim every setup: Setup {
     if can_be_made(setup, head, largest) {
@@ -104,7 +107,7 @@ fn new_setups(head: Head, largest: Ring) -> List<Setup> {
   claim every setup in result { can_be_made(setup, head, largest) }
   claim every ring in 1..=largest { includes(result, ring, none) }
   claim every ring in 1..=largest, plate in head.plates, partner in plate.rings {
-    if partner != ring { includes(result, ring, partner) }
+    if head.has_back_pin and partner != ring { includes(result, ring, partner) }
   }
 
   claim is_in_order(result)
@@ -118,6 +121,8 @@ fn new_setups(head: Head, largest: Ring) -> List<Setup> {
 
     setups.push(Setup(ring))
   }
+
+  if not head.has_back_pin { return setups }
 
   for ring in 1..=largest {
     invariant every setup in setups { setup.plate_ring is none or setup.crank_ring < ring }
@@ -141,11 +146,14 @@ spec fn is_exact_alone(plan: Plan, holes: Int) -> Bool {
   plan.job.part * plan.ratio * holes % plan.job.whole == 0
 }
 
-// Whether the crank's ring can be drilled, and the plate's ring, if any, is another that's owned.
+// Whether the crank's ring can be drilled, and the plate's ring, if any, is another that's owned
+// and has a back pin to go in it.
 spec fn can_be_made(setup: Setup, head: Head, largest: Ring) -> Bool {
   setup.crank_ring <= largest
     and if setup.plate_ring is some(partner) {
-      partner != setup.crank_ring and any plate in head.plates { plate.rings.has(partner) }
+      head.has_back_pin
+        and partner != setup.crank_ring
+        and any plate in head.plates { plate.rings.has(partner) }
     }
 }
 

@@ -1,4 +1,4 @@
-import ./fixtures { brown_and_sharpe }
+import ./fixtures { brown_and_sharpe, head_with, without_back_pin }
 import ./job { Job }
 import ./typing { Shop, TypedJob }
 
@@ -22,6 +22,13 @@ test "if none is exact, the closest is suggested" {
 }
 
 test "a ring that gets no closer isn't suggested" { expect advice_for(127, largest: 47) is none }
+
+test "with no back pin, equally close rings go to the smallest" {
+  // Every even ring stops at half a turn, and none of up to 200 holes stops nearer.
+  head = without_back_pin(head_with([[3, 5]], ratio: 1))
+  current = solver.solve(head, Job { cuts: 2, part: 501, whole: 1000 })
+  expect ring_worth_making(head, current, largest: 200)?.setup == Setup(2)
+}
 
 test "with the ring made, the job comes out as promised" (shop: Shop, typed: TypedJob) {
   job = typed.meaning() else return

@@ -2,8 +2,10 @@
 import ./head { Head, Plate, Ratio, Ring }
 
 pub fn head_with(plates: List<List<Ring>>, ratio: Ratio = 40) -> Head {
-  Head { ratio, slack: 90, plates: plates.map(rings => Plate { rings }) }
+  Head { ratio, slack: 90, plates: plates.map(rings => Plate { rings }), has_back_pin: true }
 }
+
+pub fn without_back_pin(head: Head) -> Head { Head { ..head, has_back_pin: false } }
 
 // The three plates that come with a Brown & Sharpe head.
 pub fn brown_and_sharpe() -> Head {

@@ -15,4 +15,9 @@ pub type Slack = Int where 1 <= it <= 360 * max_ratio
 
 pub data Plate { rings: List<Ring> } where rings.size > 0
 
-pub data Head { ratio: Ratio, slack: Slack, plates: List<Plate> } where plates.size > 0
+pub data Head {
+  ratio: Ratio,
+  slack: Slack,
+  plates: List<Plate>,
+  has_back_pin: Bool,  // Without one, the plate stays locked, so two rings can't be combined.
+} where plates.size > 0

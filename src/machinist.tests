@@ -200,13 +200,14 @@ fn printed_effort(page: [Text], crank_ring: Int, plate_ring: Int) -> Effort {
   (page.count(line => line.contains("Plate back")), holes, plate_ring, crank_ring)
 }
 
-// Every new ring alone, and then beside each owned ring. Of those that get closest, it's the first.
+// Every new ring alone, and then, with a back pin, beside each owned ring. Of those that get
+// closest, it's the first.
 fn best_new_rings(head: Head, job: Job, largest_ring: Ring) -> List<Int> {
   var choices = List<List<Int>>()
   for ring in 1..=largest_ring { choices.push([ring]) }
   for ring in 1..=largest_ring {
     for partner in head.plates.flat_map(plate => plate.rings).sorted() {
-      choices.push([ring, partner])
+      if head.has_back_pin { choices.push([ring, partner]) }
     }
   }
 
@@ -282,6 +283,9 @@ fn check_preparation(page: [Text], rings: [Int]) {
 pub fn check_page(page: [Text], head: Head, job: Job, largest_ring: Ring) {
   rings = integers_in(page[1])
   expect head.plates.any(plate => rings.all(ring => plate.rings.has(ring)))
+  if not head.has_back_pin {
+    expect rings.size == 1 and not page.any(line => line.contains("back pin"))
+  }
 
   check_heading(page[0], head, job)
   check_preparation(page, rings)
@@ -297,7 +301,8 @@ pub fn check_page(page: [Text], head: Head, job: Job, largest_ring: Ring) {
     for first in plate.rings {
       if rings.size == 2 { expect error.is_less(least_error(head, job, first, 1)) }
       for second in plate.rings {
-        expect not least_error(head, job, first, second).is_less(error)
+        partner = if head.has_back_pin { second } else { 1 }
+        expect not least_error(head, job, first, partner).is_less(error)
 
         other = if rings.size == 1 { 1 } else { second }
         if not error.is_less(least_error(head, job, first, other)) {

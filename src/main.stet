@@ -15,6 +15,7 @@ data Options {
   ratio: Ratio = 40,  // turns of the crank for one turn of the work
   slack: Slack = 90,  // how far a backward move overshoots, in degrees of the crank
   largest_ring: Ring = 200,  // the most holes that you could drill in a new ring
+  no_back_pin: Bool,  // your head has no back pin, so only use or suggest a ring that works alone
 }
 
 Options is cli.Cli {
@@ -29,7 +30,13 @@ fn parse_each<T>(words: [Text], parse: fn(Str) -> T fails notation.Problem) -> L
 
 fn run(options: Options) {
   plates = parse_each(options.rings, notation.parse_plate)
-  head = Head { ratio: options.ratio, slack: options.slack, plates }
+  head = Head {
+    ratio: options.ratio,
+    slack: options.slack,
+    plates,
+    has_back_pin: not options.no_back_pin,
+  }
+
   for at, job in parse_each(options.jobs, notation.parse_job) {
     if at > 0 { Console.print("") }
     for line in report.lines(head, job, options.largest_ring) { Console.print(line) }

@@ -180,6 +180,107 @@ test "a ring that's no use without a back pin says so" with scenarios {
   })
 }
 
+test "with no back pin, the ring worth making works alone" with scenarios {
+  expected = """
+    3 cuts 1°26'03.3" apart on a 40:1 head
+    Approximate, with the crank pin in the 49-hole ring.
+    The worst cut is 4'12.9" from its true place.
+    Ring worth making: 182 holes.
+    It would bring the worst error down to 1.4". An exact ring would need 251 holes.
+
+        [ ] Lock the plate.
+        [ ] Crank forward until the work turns, to take up the slack.
+        [ ] Go on to a hole of the 49-hole ring, and seat the crank pin. Mark that hole 0.
+    [ ] Cut 1 at 0°00'00.0"
+        [ ] Crank forward 8 holes, to hole 8
+    [ ] Cut 2 at 1°26'03.3" (2'06.4" past)
+        [ ] Crank forward 8 holes, to hole 16
+    [ ] Cut 3 at 2°52'06.7" (4'12.9" past)
+
+    """
+  with_tool(() => {
+    expect run_command("-r 47,49 --no-back-pin 3x251") == CommandResult { stdout: expected }
+  })
+}
+
+test "with no back pin, a job that needs two rings is approximate" with scenarios {
+  expected = """
+    3 cuts 5°13'02.6" apart on a 40:1 head
+    Approximate, with the crank pin in the 19-hole ring.
+    The worst cut is 49.4" from its true place.
+    Ring worth making: 69 holes. It would be exact.
+
+        [ ] Lock the plate.
+        [ ] Crank forward until the work turns, to take up the slack.
+        [ ] Go on to a hole of the 19-hole ring, and seat the crank pin. Mark that hole 0.
+    [ ] Cut 1 at 0°00'00.0"
+        [ ] Crank forward 11 holes, to hole 11
+    [ ] Cut 2 at 5°13'02.6" (24.7" short)
+        [ ] Crank forward 11 holes, to hole 3
+    [ ] Cut 3 at 10°26'05.2" (49.4" short)
+
+    """
+  with_tool(() => {
+    expect run_command("-r 15,16,17,18,19,20 -r 21,23,27,29,31,33 --no-back-pin 3x69")
+      == CommandResult { stdout: expected }
+  })
+}
+
+test "with no back pin, one ring can still be exact" with scenarios {
+  expected = """
+    3 divisions on a 40:1 head
+    Exact, with the crank pin in the 15-hole ring.
+
+        [ ] Lock the plate.
+        [ ] Crank forward until the work turns, to take up the slack.
+        [ ] Go on to a hole of the 15-hole ring, and seat the crank pin. Mark that hole 0.
+    [ ] Cut 1 at 0°00'00.0"
+        [ ] Crank forward 13 turns + 5 holes, to hole 5
+    [ ] Cut 2 at 120°00'00.0"
+        [ ] Crank forward 13 turns + 5 holes, to hole 10
+    [ ] Cut 3 at 240°00'00.0"
+        [ ] Crank forward 13 turns + 5 holes, to hole 0
+    [ ] Check: the work has made exactly one turn, so cut 1 should line up again
+
+    """
+  with_tool(() => {
+    expect run_command("-r 15,16,17,18,19,20 -r 21,23,27,29,31,33 --no-back-pin 3")
+      == CommandResult { stdout: expected }
+  })
+}
+
+test "with no back pin, it may be that no new ring gets closer" with scenarios {
+  expected = """
+    3 cuts 1°26'03.3" apart on a 40:1 head
+    Approximate, with the crank pin in the 49-hole ring.
+    The worst cut is 4'12.9" from its true place.
+    No new ring of up to 5 holes gets closer.
+    An exact ring would need 251 holes.
+
+        [ ] Lock the plate.
+        [ ] Crank forward until the work turns, to take up the slack.
+        [ ] Go on to a hole of the 49-hole ring, and seat the crank pin. Mark that hole 0.
+    [ ] Cut 1 at 0°00'00.0"
+        [ ] Crank forward 8 holes, to hole 8
+    [ ] Cut 2 at 1°26'03.3" (2'06.4" past)
+        [ ] Crank forward 8 holes, to hole 16
+    [ ] Cut 3 at 2°52'06.7" (4'12.9" past)
+
+    """
+  with_tool(() => {
+    expect run_command("-r 47,49 --no-back-pin --largest-ring 5 3x251")
+      == CommandResult { stdout: expected }
+  })
+}
+
+test "`--no-back-pin` is in the help, and takes no value" with scenarios {
+  with_tool(() => {
+    expect run_command("--help").stdout.contains("--no-back-pin")
+    outcome = run_command("-r 15 --no-back-pin=yes 6")
+    expect outcome.exit_code == 2 and outcome.stdout == ""
+  })
+}
+
 // Returns the lines that a command prints, which has to succeed.
 fn page_for(arguments: Str) -> List<Text> {
   outcome = run_command(arguments)

@@ -1,5 +1,5 @@
 import random
-import ./fixtures { brown_and_sharpe, head_with }
+import ./fixtures { brown_and_sharpe, head_with, without_back_pin }
 import ./job { finest_division }
 import ./machinist
 import ./notation
@@ -13,6 +13,13 @@ test "every division up to 400 on the Brown & Sharpe plates" {
   set_time_limit(120s)
   for count in 2..=400 {
     check_page(brown_and_sharpe(), Job.divisions(count), largest_ring: 30)
+  }
+}
+
+test "every division up to 400 on those plates, with no back pin" {
+  set_time_limit(120s)
+  for count in 2..=400 {
+    check_page(without_back_pin(brown_and_sharpe()), Job.divisions(count), largest_ring: 100)
   }
 }
 
@@ -51,7 +58,7 @@ fn shuffled(take head: Head, seed: u64) -> Head {
   var rng = random.new(seed), plates = head.plates
   rng.shuffle(edit plates)
   for edit plate in plates { rng.shuffle(edit plate.rings) }
-  Head { ratio: head.ratio, slack: head.slack, plates }
+  Head { ..head, plates }
 }
 
 test "the order in which rings are listed doesn't matter" (shop: Shop, typed: TypedJob, seed: u64) {

@@ -10,9 +10,14 @@ part solver_lemmas
 pub fn solve(head: Head, job: Job) -> Plan {
   claim result.job == job and result.ratio == head.ratio and is_owned(result.setup, head)
 
-  // If any holes on two rings of a plate make the spacing, the answer is exact.
+  // Without a back pin, the plate stays locked.
+  claim head.has_back_pin or result.setup.plate_ring is none
+
+  // With one, if any holes on two rings of a plate make the spacing, the answer is exact.
   claim every plate in head.plates, first in plate.rings, second in plate.rings {
-    if first != second and can_be_exact(head, job, first, second) { result.is_exact() }
+    if head.has_back_pin and first != second and can_be_exact(head, job, first, second) {
+      result.is_exact()
+    }
   }
 
   // If one ring will do, the answer is exact on one ring.
@@ -64,6 +69,7 @@ pub fn solve(head: Head, job: Job) -> Plan {
 // The same rings get the same plan, however the plates and their rings are listed.
 pub proof fn listing_order_is_ignored(head: Head, other: Head, job: Job) {
   require head.ratio == other.ratio and head.slack == other.slack
+  require head.has_back_pin == other.has_back_pin
   require has_plates_of(head, other) and has_plates_of(other, head)
   claim if solve(head, job) returns plan {
     if solve(other, job) returns again { plan == again }
@@ -122,13 +128,13 @@ fn preferred(plans: [Plan], slack: Slack) -> Plan {
   easiest(if on_one_ring.is_empty() { best } else { on_one_ring }, slack)
 }
 
-// Each ring alone, and each two rings of a plate, both ways around.
+// Each ring alone, and with a back pin, each two rings of a plate, both ways around.
 fn owned_setups(head: Head) -> List<Setup> {
   claim every setup in result { is_owned(setup, head) }
   claim every setup in result { setup == Setup(setup.crank_ring, setup.plate_ring) }
   claim every plate in head.plates, ring in plate.rings { includes(result, ring, none) }
   claim every plate in head.plates, first in plate.rings, second in plate.rings {
-    if first != second { includes(result, first, second) }
+    if head.has_back_pin and first != second { includes(result, first, second) }
   }
 
   var setups = List<Setup>()
@@ -136,10 +142,12 @@ fn owned_setups(head: Head) -> List<Setup> {
     for done, crank_ring in plate.rings {
       // Without these two invariants, the proof needs a long search.
       invariant every first in plate.rings[..done], second in plate.rings {
-        if first != second { includes(setups, first, second) }
+        if head.has_back_pin and first != second { includes(setups, first, second) }
       }
 
       setups.push(Setup(crank_ring))
+      if not head.has_back_pin { continue }
+
       for at, plate_ring in plate.rings {
         // The same, for this crank ring.
         invariant every second in plate.rings[..at] {
@@ -213,11 +221,14 @@ fn effort(plan: Plan, slack: Slack) -> Effort {
   }
 }
 
-// Whether one of the head's plates has all of the setup's rings. One ring can't take both pins.
+// Whether one of the head's plates has all of the setup's rings, and the head has a pin for each.
+// One ring can't take both pins.
 pub spec fn is_owned(setup: Setup, head: Head) -> Bool {
   any plate in head.plates {
     plate.rings.has(setup.crank_ring)
-      and if setup.plate_ring is some(ring) { plate.rings.has(ring) and ring != setup.crank_ring }
+      and if setup.plate_ring is some(ring) {
+        head.has_back_pin and plate.rings.has(ring) and ring != setup.crank_ring
+      }
   }
 }
 

@@ -8,16 +8,23 @@ type SmallPlate = List<Small> where 1 <= it.size <= 4
 type SmallPlates = List<SmallPlate> where 1 <= it.size <= 3
 type SlackDegrees = Int where 1 <= it <= 400
 
-pub data Shop { plates: SmallPlates, ratio: Small, slack: SlackDegrees, largest_ring: Small }
+pub data Shop {
+  plates: SmallPlates,
+  ratio: Small,
+  slack: SlackDegrees,
+  largest_ring: Small,
+  has_back_pin: Bool,
+}
 
 pub fn Shop.head(self) -> Head {
   plates = @plates.map(rings => Plate { rings: rings.map(ring => Ring(ring)) })
-  Head { ratio: @ratio, slack: @slack, plates }
+  Head { ratio: @ratio, slack: @slack, plates, has_back_pin: @has_back_pin }
 }
 
 pub fn Shop.words(self) -> Text {
   plates = @plates.map(rings => "-r " + rings.map(ring => "{ring}").join(","))
-  "{plates.join(" ")} --ratio {@ratio} --slack {@slack} --largest-ring {@largest_ring}"
+  pin = if @has_back_pin { "" } else { " --no-back-pin" }
+  "{plates.join(" ")} --ratio {@ratio} --slack {@slack} --largest-ring {@largest_ring}{pin}"
 }
 
 type Count = Int where 2 <= it <= 60
