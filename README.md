@@ -3,7 +3,8 @@
 Finds the crank turns and hole counts that divide a circle on a dividing head, and prints a
 checklist for every cut. It uses one ring if that's exact, and otherwise two rings of the same plate
 (compound indexing). If nothing is exact, it gives the closest approximation, each cut's error, and
-a ring worth making.
+a ring worth making. A ring is only suggested if it's exact, or if its worst error prints smaller than
+the one that you have.
 
 ## Running it
 

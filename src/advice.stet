@@ -7,9 +7,24 @@ import ./solver { closest_of_listed, includes, is_owned }
 
 part advice_lemmas
 
+pub type Advice =
+  | make(Plan)     // The plan's crank ring is worth making.
+  | barely_closer  // The best new ring isn't exact, and its worst error would print the same.
+  | no_closer
+
+// Drilling a ring is hours of work, so it has to be exact, or gain enough to show on the page.
+pub fn advise(head: Head, current: Plan, largest: Ring) -> Advice {
+  best = best_new_ring(head, current, largest) else return :no_closer
+  if best.is_exact() or best.worst_error().prints_smaller_than(current.worst_error()) {
+    :make(best)
+  } else {
+    :barely_closer
+  }
+}
+
 // Returns the best plan that one new ring allows, or none if that's no closer than `current`. Its
 // crank ring is the new one. Its plate ring, if any, is an owned ring to drill the new one beside.
-pub fn ring_worth_making(head: Head, current: Plan, largest: Ring) -> Plan? {
+fn best_new_ring(head: Head, current: Plan, largest: Ring) -> Plan? {
   claim if result is some(better) {
     better.job == current.job
       and better.ratio == current.ratio
@@ -20,7 +35,7 @@ pub fn ring_worth_making(head: Head, current: Plan, largest: Ring) -> Plan? {
   // Without a back pin, the new ring works alone.
   claim if result is some(better) { head.has_back_pin or better.setup.plate_ring is none }
 
-  // No new ring does better than the one that's suggested, or than `current` if none is.
+  // No new ring does better than the one that's found, or than `current` if none is.
   claim every setup: Setup {
     if can_be_made(setup, head, largest) {
       (result else current).is_as_close_as(Plan { ..current, setup })

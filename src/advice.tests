@@ -2,6 +2,10 @@ import ./fixtures { brown_and_sharpe, head_with, without_back_pin }
 import ./job { Job }
 import ./typing { Shop, TypedJob }
 
+fn ring_worth_making(head: Head, current: Plan, largest: Ring) -> Plan? {
+  if advise(head, current, largest) is :make(better) { better } else { none }
+}
+
 fn advice_for(divisions: Int, largest: Ring) -> Plan? {
   head = brown_and_sharpe()
   ring_worth_making(head, solver.solve(head, Job.divisions(divisions)), largest)

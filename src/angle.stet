@@ -43,6 +43,11 @@ pub fn Angle.size_text(self) -> Text {
   format_tenths(tenths).trim_prefix("0°").trim_prefix("00'").trim_prefix("0")
 }
 
+// Whether `size_text` writes this error as the smaller. Under 0.1" is smaller than 0.1".
+pub fn Angle.prints_smaller_than(self, other: Angle) -> Bool {
+  @tenths().abs() < other.tenths().abs()
+}
+
 fn format_tenths(tenths: Int) -> Text {
   degrees = tenths / 36_000
   minutes = tenths / 600 % 60

@@ -139,6 +139,10 @@ fn Worst.is_printed_as(self, head: Head, job: Job, text: Str) -> Bool {
   is_error(@size, i128(job.whole) * head.ratio * @crank_turn, text)
 }
 
+fn Worst.tenths(self, head: Head, job: Job) -> i128 {
+  nearest_tenth(@size, i128(job.whole) * head.ratio * @crank_turn)
+}
+
 // The worst error when each cut uses the best of every pair of holes.
 fn least_error(head: Head, job: Job, first: Int, second: Int) -> Worst {
   crank_turn = first * second
@@ -234,7 +238,8 @@ fn check_advice(page: [Text], head: Head, job: Job, current: Worst, largest_ring
   rings = best_new_rings(head, job, largest_ring)
   best = least_error(head, job, rings[0], rings.get(1) else 1)
   suggestion = page.find_where(line => line.starts_with("Ring worth making"))
-  expect (suggestion is not none) == best.is_less(current)
+  is_worth_making = best.size == 0 or best.tenths(head, job) < current.tenths(head, job)
+  expect (suggestion is not none) == is_worth_making
   if suggestion is some(at) {
     expect integers_in(page[at]) == rings
 
@@ -244,7 +249,11 @@ fn check_advice(page: [Text], head: Head, job: Job, current: Worst, largest_ring
     if best.size == 0 { return }
     expect best.is_printed_as(head, job, page[at + 1].cut_text(". An exact").0)
   } else {
-    expect integers_in(text_after("No new ring", page)) == [largest_ring]
+    reason = text_after("No new ring", page)
+    expect integers_in(reason) == [largest_ring]
+    expect reason.ends_with(
+      if best.is_less(current) { "gets noticeably closer." } else { "gets closer." }
+    )
   }
 
   expect integers_in(text_after("An exact ring would need", page)) == [Int(holes_needed(head, job))]

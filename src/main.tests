@@ -281,6 +281,121 @@ test "`--no-back-pin` is in the help, and takes no value" with scenarios {
   })
 }
 
+test "a ring whose gain is too small to print isn't suggested" with scenarios {
+  expected = """
+    2 cuts 10°00'02.0" apart on a 40:1 head
+    Approximate, with the crank pin in the 43-hole ring and the back pin in the 41-hole ring.
+    The worst cut is under 0.1" from its true place.
+    No new ring of up to 200 holes gets noticeably closer.
+    An exact ring would need 16200 holes.
+    To move the plate, pull the back pin and leave the crank pin seated.
+
+        [ ] Unlock the plate, and seat the back pin in the 41-hole ring. Mark that hole 0.
+        [ ] Crank forward until the work turns, to take up the slack.
+        [ ] Go on to a hole of the 43-hole ring, and seat the crank pin. Mark that hole 0.
+    [ ] Cut 1 at 0°00'00.0"
+        [ ] Crank forward 31 holes, to hole 31
+        [ ] Plate forward 16 holes, to hole 16
+    [ ] Cut 2 at 10°00'02.0" (under 0.1" past)
+
+    """
+  with_tool(() => {
+    expect run_command("-r 15,16,17,18,19,20 -r 21,23,27,29,31,33 -r 37,39,41,43,47,49 10d0m2s")
+      == CommandResult { stdout: expected }
+  })
+}
+
+test "nor is one with no back pin, where both errors are larger" with scenarios {
+  expected = """
+    2 cuts 10°22'58.0" apart on a 40:1 head
+    Approximate, with the crank pin in the 39-hole ring.
+    The worst cut is 6.6" from its true place.
+    No new ring of up to 200 holes gets noticeably closer.
+    An exact ring would need 16200 holes.
+
+        [ ] Lock the plate.
+        [ ] Crank forward until the work turns, to take up the slack.
+        [ ] Go on to a hole of the 39-hole ring, and seat the crank pin. Mark that hole 0.
+    [ ] Cut 1 at 0°00'00.0"
+        [ ] Crank forward 1 turn + 6 holes, to hole 6
+    [ ] Cut 2 at 10°22'58.0" (6.6" past)
+
+    """
+  with_tool(() => {
+    expect run_command("-r 37,39,41,43,47,49 --no-back-pin 10d22m58s")
+      == CommandResult { stdout: expected }
+  })
+}
+
+test "a ring that takes a tenth of a second to under that is suggested" with scenarios {
+  expected = """
+    2 cuts 10°00'06.0" apart on a 40:1 head
+    Approximate, with the crank pin in the 47-hole ring and the back pin in the 39-hole ring.
+    The worst cut is 0.1" from its true place.
+    Ring worth making: 14 holes, on the same plate as your 43-hole ring, if you have a back pin.
+    It would bring the worst error down to under 0.1". An exact ring would need 5400 holes.
+    To move the plate, pull the back pin and leave the crank pin seated.
+
+        [ ] Unlock the plate, and seat the back pin in the 39-hole ring. Mark that hole 0.
+        [ ] Crank forward until the work turns, to take up the slack.
+        [ ] Go on to a hole of the 47-hole ring, and seat the crank pin. Mark that hole 0.
+    [ ] Cut 1 at 0°00'00.0"
+        [ ] Crank forward 45 holes, to hole 45
+        [ ] Plate forward 6 holes, to hole 6
+    [ ] Cut 2 at 10°00'06.0" (0.1" short)
+
+    """
+  with_tool(() => {
+    expect run_command("-r 37,39,41,43,47,49 --largest-ring 50 10d0m6s")
+      == CommandResult { stdout: expected }
+  })
+}
+
+test "an exact ring is suggested, however small the gain" with scenarios {
+  expected = """
+    2 cuts 0°54'57.7" apart on a 40:1 head
+    Approximate, with the crank pin in the 37-hole ring and the back pin in the 47-hole ring.
+    The worst cut is under 0.1" from its true place.
+    Ring worth making: 131 holes, on the same plate as your 39-hole ring, if you have a back pin. It would be exact.
+    To move the plate, pull the back pin and leave the crank pin seated.
+
+        [ ] Unlock the plate, and seat the back pin in the 47-hole ring. Mark that hole 0.
+        [ ] Crank forward until the work turns, to take up the slack.
+        [ ] Go on to a hole of the 37-hole ring, and seat the crank pin. Mark that hole 0.
+    [ ] Cut 1 at 0°00'00.0"
+        [ ] Crank forward 14 holes, to hole 14
+        [ ] Plate back 25 holes, to hole 22
+        [ ] Plate forward 12 holes, to hole 34, to take up the slack
+    [ ] Cut 2 at 0°54'57.7" (under 0.1" past)
+
+    """
+  with_tool(() => {
+    expect run_command("-r 37,39,41,43,47,49 2x393") == CommandResult { stdout: expected }
+  })
+}
+
+test "a gain counts by how the errors print, and not by its size" with scenarios {
+  // The owned ring stops at 0", and the best new one at 162".
+  shop = "-r 1 --no-back-pin"
+  with_tool(() => {
+    // 81.049" and 80.951" print alike.
+    expect page_for("{shop} 1m21.049s")[4]
+      == "No new ring of up to 200 holes gets noticeably closer."
+
+    // 81.05" rounds up, and so does 80.95".
+    page = page_for("{shop} 1m21.05s")
+    expect page[2] == `The worst cut is 1'21.1" from its true place.`
+    expect page[5].starts_with(`It would bring the worst error down to 1'21.0".`)
+
+    // A tie is no gain at all.
+    expect page_for("{shop} 1m21s")[4] == "No new ring of up to 200 holes gets closer."
+
+    // Here the new ring stops at 202.5", so it only takes 101.251" to 101.249", but that shows.
+    expect page_for("{shop} --ratio 200 --largest-ring 32 1m41.251s")[5]
+      .starts_with(`It would bring the worst error down to 1'41.2".`)
+  })
+}
+
 // Returns the lines that a command prints, which has to succeed.
 fn page_for(arguments: Str) -> List<Text> {
   outcome = run_command(arguments)

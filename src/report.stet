@@ -49,8 +49,12 @@ fn describe_approximation(plan: Plan) -> List<Text> {
 
 fn describe_advice(head: Head, plan: Plan, largest_ring: Ring) -> List<Text> {
   exact_ring = "An exact ring would need {ring_size(advice.holes_for_exact(plan))}."
-  better = advice.ring_worth_making(head, plan, largest_ring)
-    else return ["No new ring of up to {ring_size(largest_ring)} gets closer.", exact_ring]
+  no_ring = "No new ring of up to {ring_size(largest_ring)}"
+  better = match advice.advise(head, plan, largest_ring) {
+    :make(best) => best
+    :barely_closer => return ["{no_ring} gets noticeably closer.", exact_ring]
+    :no_closer => return ["{no_ring} gets closer.", exact_ring]
+  }
 
   ring = "Ring worth making: {describe_new_ring(better.setup)}."
   if better.is_exact() { return ["{ring} It would be exact."] }
