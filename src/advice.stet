@@ -1,4 +1,5 @@
 // Finds a ring worth making, for a job that the owned rings can only approximate.
+import ./angle { rounding_keeps_order }
 import ./head { Head, Ring }
 import ./job { Parts }
 import ./plan { Plan, exact_has_no_error, same_rings_same_error }
@@ -14,6 +15,32 @@ pub type Advice =
 
 // Drilling a ring is hours of work, so it has to be exact, or gain enough to show on the page.
 pub fn advise(head: Head, current: Plan, largest: Ring) -> Advice {
+  // A suggested ring is the best one, and without a back pin it works alone.
+  claim if result is :make(better) {
+    best_new_ring(head, current, largest) == better
+      and (head.has_back_pin or better.setup.plate_ring is none)
+  }
+
+  // It's exact, or its worst error prints smaller.
+  claim if result is :make(better) { is_noticeable(better, current) }
+
+  // No ring that would be noticed is passed over.
+  claim every setup: Setup {
+    if can_be_made(setup, head, largest)
+        and not current.has_whole_ticks()
+        and is_noticeable(Plan { ..current, setup }, current) {
+      result is :make(_)
+    }
+  } by {
+    rounding_keeps_order(
+      (best_new_ring(head, current, largest) else current).worst_error(),
+      Plan { ..current, setup }.worst_error(),
+    )
+  }
+
+  // It only says that no ring is closer if none is.
+  claim (result is :no_closer) == (best_new_ring(head, current, largest) is none)
+
   best = best_new_ring(head, current, largest) else return :no_closer
   if best.is_exact() or best.worst_error().prints_smaller_than(current.worst_error()) {
     :make(best)
@@ -170,6 +197,11 @@ spec fn can_be_made(setup: Setup, head: Head, largest: Ring) -> Bool {
         and partner != setup.crank_ring
         and any plate in head.plates { plate.rings.has(partner) }
     }
+}
+
+spec fn is_noticeable(plan: Plan, current: Plan) -> Bool {
+  plan.has_whole_ticks()
+    or plan.worst_error().nearest_tenth() < current.worst_error().nearest_tenth()
 }
 
 spec fn is_no_harder_to_make(setup: Setup, other: Setup) -> Bool {

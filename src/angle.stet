@@ -45,7 +45,26 @@ pub fn Angle.size_text(self) -> Text {
 
 // Whether `size_text` writes this error as the smaller. Under 0.1" is smaller than 0.1".
 pub fn Angle.prints_smaller_than(self, other: Angle) -> Bool {
-  @tenths().abs() < other.tenths().abs()
+  require @part >= 0 and other.part >= 0
+  claim result == (@nearest_tenth() < other.nearest_tenth())
+
+  @tenths() < other.tenths()
+}
+
+// The tenths of a second that an error is printed as. Halves round up.
+pub spec fn Angle.nearest_tenth(self) -> Int {
+  (2 * @part * tenths_per_turn + @whole) / (2 * @whole)
+}
+
+pub proof fn rounding_keeps_order(smaller: Angle, larger: Angle) {
+  require smaller.part >= 0 and smaller.is_at_most(larger)
+  claim smaller.nearest_tenth() <= larger.nearest_tenth()
+
+  // The smaller one has reached this many twentieths of a second, so the larger one has too.
+  halfway = 2 * smaller.nearest_tenth() - 1
+  prove halfway * smaller.whole <= 2 * smaller.part * tenths_per_turn
+  prove halfway * smaller.whole * larger.whole <= 2 * larger.part * tenths_per_turn * smaller.whole
+  prove halfway * larger.whole <= 2 * larger.part * tenths_per_turn
 }
 
 fn format_tenths(tenths: Int) -> Text {
