@@ -46,6 +46,11 @@ pub fn motions(move: Move, setup: Setup, slack: Slack) -> List<Motion> {
     }
   }
 
+  // A move of the crank alone leaves the plate untouched.
+  claim if move.plate == 0 {
+    every motion in result { motion is :crank_forward(_) }
+  }
+
   // It doesn't overshoot by a hole more than the slack needs.
   claim every motion in result {
     if motion is :plate_take_up(holes) { (holes - 1) * 360 < slack * setup.plate_stops() }

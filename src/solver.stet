@@ -3,7 +3,7 @@ import ./head { Head, Ring, Slack }
 import ./job { Job }
 import ./plan { Plan, exact_has_no_error, exact_holes_are_found, same_rings_same_error }
 import ./setup { Setup }
-import ./steps { steps }
+import ./steps { only_cranks, steps }
 
 part solver_lemmas
 
@@ -64,6 +64,12 @@ pub fn solve(head: Head, job: Job) -> Plan {
   }
 
   best
+}
+
+// Without a back pin, every count on the checklist is the crank's.
+pub proof fn no_back_pin_only_cranks(head: Head, job: Job) {
+  require not head.has_back_pin
+  claim if solve(head, job) returns plan { only_cranks(steps(plan, head.slack)) }
 }
 
 // The same rings get the same plan, however the plates and their rings are listed.

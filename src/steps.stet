@@ -28,6 +28,9 @@ pub fn steps(plan: Plan, slack: Slack) -> List<Step> {
   // Whatever goes backward, the very next step goes forward by at least the slack.
   claim takes_up_slack(result, setup, slack)
 
+  // With the plate locked, only the crank moves.
+  claim if setup.plate_ring is none { only_cranks(result) }
+
   // Every cut is made once, in order.
   claim cuts_in(result) == range_list(0, plan.job.cuts)
 
@@ -53,6 +56,7 @@ pub fn steps(plan: Plan, slack: Slack) -> List<Step> {
     invariant motions_in(steps) == moves[..at].flat_map(each => motions(each, setup, slack))
     invariant pins.are_after(steps, setup) and counts_are_right(steps, setup)
     invariant takes_up_slack(steps, setup, slack)
+    invariant if setup.plate_ring is none { only_cranks(steps) }
     invariant cuts_in(steps) == range_list(0, min(at + 1, plan.job.cuts))
     invariant have_made(steps, moves[..at], setup)
     invariant every i, step in steps {
@@ -82,6 +86,7 @@ fn Pins.add_counts(edit self, edit steps: List<Step>, move: Move, setup: Setup, 
   claim @are_after(steps, setup) and counts_are_right(steps, setup)
   claim takes_up_slack(steps, setup, slack)
   claim only_adds_counts(old steps, steps, motions(move, setup, slack), setup)
+  claim if move.plate == 0 and only_cranks(old steps) { only_cranks(steps) }
 
   // It says to stay just when there's nothing to count, and then it says nothing else.
   claim if move.crank == 0 and move.plate == 0 {
@@ -162,6 +167,12 @@ spec fn plate_counted(steps: [Step], setup: Setup) -> Int {
 
 spec fn motions_in(steps: [Step]) -> [Motion] {
   steps.flat_map(step => if step is :count(count) { [count.motion] } else { [] })
+}
+
+pub spec fn only_cranks(steps: [Step]) -> Bool {
+  every step in steps {
+    if step is :count(count) { count.motion is :crank_forward(_) }
+  }
 }
 
 spec fn cuts_in(steps: [Step]) -> [Int] {
