@@ -14,3 +14,11 @@ test "$holes" = $((9999 * 9973))
 "$PROGRAM" -r 37,39,41,43,47,49 --largest-ring 10000 9973 100x12.3456789d > out
 grep -q 'Ring worth making: 9973 holes. It would be exact.' out
 grep -q 'An exact ring would need 10000000 holes.' out
+
+"$PROGRAM" -r 37,39,41,43,47,49 --no-back-pin --largest-ring 10000 9973 100x12.3456789d > out
+grep -q 'Ring worth making: 9973 holes. It would be exact.' out
+test "$(grep -c 'back pin' out)" = 0
+
+# On the finest head, every error is already under 0.1".
+"$PROGRAM" -r 9997,9999 --ratio 10000 --largest-ring 10000 100x359d59m59.123456789011s > out
+grep -q 'No new ring of up to 10000 holes gets noticeably closer.' out
