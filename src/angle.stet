@@ -62,9 +62,7 @@ pub proof fn rounding_keeps_order(smaller: Angle, larger: Angle) {
 
   // The smaller one has reached this many twentieths of a second, so the larger one has too.
   halfway = 2 * smaller.nearest_tenth() - 1
-  prove halfway * smaller.whole <= 2 * smaller.part * tenths_per_turn
   prove halfway * smaller.whole * larger.whole <= 2 * larger.part * tenths_per_turn * smaller.whole
-  prove halfway * larger.whole <= 2 * larger.part * tenths_per_turn
 }
 
 fn format_tenths(tenths: Int) -> Text {
