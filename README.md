@@ -3,8 +3,8 @@
 Finds the crank turns and hole counts that divide a circle on a dividing head, and prints a
 checklist for every cut. It uses one ring if that's exact, and otherwise two rings of the same plate
 (compound indexing). If nothing is exact, it gives the closest approximation, each cut's error, and
-a ring worth making. A ring is only suggested if it's exact, or if its worst error prints smaller than
-the one that you have.
+a ring worth making. A ring is only suggested if it's exact, or if its worst error prints smaller
+than the one that you have.
 
 ## Running it
 
@@ -56,11 +56,13 @@ It exits with 0 for an exact or an approximate answer, and with 2 for a bad argu
 ## What's proved
 
 These hold for every answer that it works out, from the rings and the job as it has read them.
+With `--no-back-pin`, only single rings count, whether they're yours or new.
 
 The choice of rings:
 
 - If your rings can make the spacing exactly, the answer is exact. If one ring can, it uses one.
 - It only uses rings that you own, and two rings only if they differ and are on the same plate.
+  With `--no-back-pin`, it uses one, and every count on the checklist is the crank's.
 - No other choice of your rings has a smaller worst error. If one ring is as close as two, it uses
   one.
 - The order in which you list the rings and plates doesn't change the choice, or the moves.
@@ -81,9 +83,13 @@ The numbers on the checklist, for someone who counts off its turns and holes fro
 
 The ring worth making:
 
-- It's no larger than you can drill, and any ring that it's paired with is one that you own.
+- It's no larger than you can drill, and any ring that it's paired with is one that you own. With
+  `--no-back-pin`, it works alone.
 - It makes the worst error smaller, and no other new ring, alone or beside one of yours, does
-  better. If none is suggested, none gets closer.
+  better.
+- It's exact, or its worst error is smaller than yours when both are rounded to a tenth of a second.
+  If none is suggested, no new ring is either of those.
+- It finds that no new ring gets closer, rather than noticeably closer, just when none does.
 - If a new ring could be exact, the suggestion is: the smallest that's exact alone, or else the
   smallest that's exact beside one of yours.
 - Once you've made it and listed it, on its partner's plate if it has one, the job comes out at
@@ -99,6 +105,7 @@ these are only tested:
 - The words of every line, with the right numbers in them, and writing angles as degrees, minutes
   and seconds. That includes the summary above the checklist, its warnings and the preparation.
   Whether two cuts fall in the same place is proved, but not that the warning is then printed.
+  That no line speaks of a back pin with `--no-back-pin` is only tested too.
 - Which choice of rings counts as the easiest when several are equally close, and which new ring is
   suggested when several are equally close but not exact, or have more than one possible partner.
 
