@@ -1,11 +1,14 @@
 # Notes
 
 ## Open questions
-None.
+- With 30 gears listed, the gear worth getting would be a 31st, which is a bad argument. It's still
+  suggested, and has to be listed in place of a gear that its train doesn't use. The page doesn't say
+  which those are. Should it, or should a 31st be accepted?
 
 ## Rules that must always hold
-1. If my head can do the job exactly with my rings, I'm never given an approximation. If one ring
-   can, I'm never asked to use two.
+1. If my head can do the job exactly with my rings and gears, I'm never given an approximation. If
+   one ring can, alone or with an allowed train, I'm never asked to use two. If it can alone, I'm
+   never asked to fit gears.
 2. The moves for a full set of divisions total exactly one turn of the work.
 3. Errors never build up: every cut, however late, is as near its true place as its rings allow.
 4. Every backward move is followed by the steps that take up the slack, before I cut.
@@ -17,13 +20,27 @@ None.
    ring alone is closer than the one suggested.
 9. A ring that I'm told to make is exact, or has a worst error that prints smaller than the one I
    have.
+10. Following a geared page puts every cut in its true place, with no backward move.
+11. I'm only told to fit gears that I own, each once.
+12. Once I list the gear worth getting, the job is exact.
 
 ## Other rules
 - A back pin reaches any ring.
 - An angle is the spacing between cuts.
 - The ratio is a whole number.
-- With `--no-back-pin`, the plate stays locked, so a job that's only exact on two rings is
-  approximate. No line of the page speaks of a back pin.
+- With `--no-back-pin`, the plate stays locked unless gears turn it, so a job that's only exact on
+  two rings is approximate. No line of the page speaks of a back pin.
+- `--gears` lists up to 30 gears in all, of 1 to 1000 teeth. As with `-r`, spaces around a number are
+  ignored. If there are too many, the message names the list that went over.
+- A train is two or four gears, and turns the plate g times for each turn of the work. It's allowed
+  if g is at most half the ratio, whichever way the plate turns. It goes with one ring, from any
+  plate, and is only used if that's exact. Any gears are taken to fit and mesh.
+- Among exact trains, two gears beat four. Then come the smallest g, with the crank before against
+  it, the smallest ring, and the smallest gears in the order printed. The order in which gears are
+  listed doesn't matter.
+- If gears are listed and the job is approximate, the gear worth getting is the smallest of 20 to 127
+  teeth that makes an exact train with my gears and a ring that I own. It may be a size that I have.
+- The ring advice is worked out without gears, so with them a new ring may do better than it says.
 - Among equally close choices, one ring beats two. Then come the fewest backward moves, the fewest
   holes to count and the smallest rings. The holes are those on the checklist, with the slack's and
   without whole turns. The order in which rings are listed doesn't matter.
