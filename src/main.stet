@@ -2,7 +2,7 @@
 import cli
 import io
 import system
-import ./head { Head, Ratio, Ring, Slack }
+import ./head { Gear, Head, Ratio, Ring, Slack }
 import ./notation
 import ./report
 
@@ -12,6 +12,7 @@ type Words = List<Text> where it.size > 0
 data Options {
   jobs: Words,  // divisions (57), an angle (12.5deg, 12d30m15s), or so many cuts of either (5x12d)
   rings: Words,  // the rings of one plate, such as 15,16,17. Repeat it for each plate
+  gears: List<Text>,  // the teeth of each change gear, such as 24,24,28. Repeat it to add more
   ratio: Ratio = 40,  // turns of the crank for one turn of the work
   slack: Slack = 90,  // how far a backward move overshoots, in degrees of the crank
   largest_ring: Ring = 200,  // the most holes that you could drill in a new ring
@@ -19,13 +20,22 @@ data Options {
 }
 
 Options is cli.Cli {
-  jobs as "JOB", rings as "-r --rings HOLES", slack as "--slack DEGREES"
+  jobs as "JOB", rings as "-r --rings HOLES", gears as "--gears TEETH", slack as "--slack DEGREES"
 }
 
 type BadArgument { word: Text, problem: notation.Problem }
 
 fn parse_each<T>(words: [Text], parse: fn(Str) -> T fails notation.Problem) -> List<T> {
   words.map(word => parse(word) catch problem { fail BadArgument { word, problem } })
+}
+
+fn parse_gears(words: [Text]) -> List<Gear> {
+  var gears = List<Gear>()
+  for word in words {
+    notation.add_gears(edit gears, word) catch problem { fail BadArgument { word, problem } }
+  }
+
+  gears
 }
 
 fn run(options: Options) {
@@ -35,6 +45,7 @@ fn run(options: Options) {
     slack: options.slack,
     plates,
     has_back_pin: not options.no_back_pin,
+    gears: parse_gears(options.gears),
   }
 
   for at, job in parse_each(options.jobs, notation.parse_job) {

@@ -396,6 +396,16 @@ test "a gain counts by how the errors print, and not by its size" with scenarios
   })
 }
 
+test "`--gears` is in the help, and a bad list of them is named" with scenarios {
+  with_tool(() => {
+    expect run_command("--help").stdout.contains("--gears TEETH")
+    expect run_command("-r 15 --gears 24,0,56 127")
+      == refusal(`"24,0,56": expected tooth counts from 1 to 1000, such as 24,24,28`)
+    expect run_command("-r 15 {"--gears 24 ".repeat(29)} --gears 28,32 127")
+      == refusal(`"28,32": at most 30 gears can be listed in all`)
+  })
+}
+
 // Returns the lines that a command prints, which has to succeed.
 fn page_for(arguments: Str) -> List<Text> {
   outcome = run_command(arguments)

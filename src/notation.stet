@@ -1,12 +1,24 @@
-// Reads jobs and plates as they're written on the command line.
-import ./head { Plate, Ring, max_holes }
+// Reads jobs, plates and gears as they're written on the command line.
+import ./head { Gear, Plate, Ring, max_holes, max_teeth }
 import ./job { CutCount, Job, finest_division, max_cuts }
 
-pub type Problem = bad_ring | bad_count | bad_job | over_sixty | too_precise | angle_out_of_range
+const max_gears = 30
+
+pub type Problem =
+  | bad_ring
+  | bad_gear
+  | too_many_gears
+  | bad_count
+  | bad_job
+  | over_sixty
+  | too_precise
+  | angle_out_of_range
 
 pub fn Problem.message(self) -> Text {
   match self {
     :bad_ring => "expected hole counts from 1 to {max_holes}, such as 15,16,17"
+    :bad_gear => "expected tooth counts from 1 to {max_teeth}, such as 24,24,28"
+    :too_many_gears => "at most {max_gears} gears can be listed in all"
     :bad_count => "the number of divisions or cuts has to be from 2 to {max_cuts}"
     :bad_job => "expected divisions such as 57, or an angle such as 12.5deg, 12d30m or 5x12d30m"
     :over_sixty => "minutes and seconds have to be less than 60"
@@ -24,6 +36,16 @@ pub fn parse_plate(text: Str) -> Plate {
   }
 
   Plate { rings }
+}
+
+// Reads a list of gears, such as "24,24,28", and adds them to those that were listed before.
+pub fn add_gears(edit gears: List<Gear>, text: Str) {
+  for word in text.split(',') {
+    teeth = word.trim().parse_digits(10) else fail Problem.bad_gear
+    gears.push(Gear.of(teeth) else fail Problem.bad_gear)
+  }
+
+  if gears.size > max_gears { fail Problem.too_many_gears }
 }
 
 // Reads divisions ("57") or an angle ("12d30m"), with an optional number of cuts first ("5x57").

@@ -10,6 +10,23 @@ test "a plate is a list of hole counts" {
   expect parse_plate(each("", "15,", "0", "-3", "10001", "1.5", "15 16")) fails :bad_ring
 }
 
+fn gears_in(lists: [Str]) -> List<Gear> {
+  var gears = List<Gear>()
+  for text in lists { add_gears(edit gears, text) }
+  gears
+}
+
+test "gears are lists of tooth counts, and a number that's listed twice is two gears" {
+  expect gears_in(["24,24, 28", "1,1000,24"]) == [24, 24, 28, 1, 1000, 24]
+  expect gears_in([each("", "24,", "0", "-3", "+3", "1001", "1.5", "24 28")]) fails :bad_gear
+}
+
+test "there can be 30 gears in all" {
+  ten = "1,2,3,4,5,6,7,8,9,10"
+  expect gears_in([ten, ten, ten]).size == 30
+  expect gears_in([ten, ten, ten, "1"]) fails :too_many_gears
+}
+
 test "a bare number is a full set of divisions" {
   expect parse_job("57") == Job { cuts: 57, part: 1, whole: 57 }
   expect parse_job("1000000").cuts == 1_000_000
@@ -80,4 +97,5 @@ test "a number that's out of range is refused" {
 test "no text makes a reader panic" (text: Text) {
   _ = parse_job(text) catch _ {}
   _ = parse_plate(text) catch _ {}
+  _ = gears_in([text]) catch _ {}
 }
