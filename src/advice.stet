@@ -28,13 +28,13 @@ pub fn advise(head: Head, current: Plan, largest: Ring) -> Advice {
   claim every setup: Setup {
     if can_be_made(setup, head, largest)
         and not current.has_whole_ticks()
-        and is_noticeable(Plan { ..current, setup }, current) {
+        and is_noticeable(on_rings(current, setup), current) {
       result is :make(_)
     }
   } by {
     rounding_keeps_order(
       (best_new_ring(head, current, largest) else current).worst_error(),
-      Plan { ..current, setup }.worst_error(),
+      on_rings(current, setup).worst_error(),
     )
   }
 
@@ -55,6 +55,7 @@ fn best_new_ring(head: Head, current: Plan, largest: Ring) -> Plan? {
   claim if result is some(better) {
     better.job == current.job
       and better.ratio == current.ratio
+      and better.train is none
       and can_be_made(better.setup, head, largest)
       and not current.is_as_close_as(better)
   }
@@ -65,7 +66,7 @@ fn best_new_ring(head: Head, current: Plan, largest: Ring) -> Plan? {
   // No new ring does better than the one that's found, or than `current` if none is.
   claim every setup: Setup {
     if can_be_made(setup, head, largest) {
-      (result else current).is_as_close_as(Plan { ..current, setup })
+      (result else current).is_as_close_as(on_rings(current, setup))
     }
   }
 
@@ -73,7 +74,7 @@ fn best_new_ring(head: Head, current: Plan, largest: Ring) -> Plan? {
   // one.
   claim every setup: Setup {
     if can_be_made(setup, head, largest)
-        and Plan { ..current, setup }.has_whole_ticks()
+        and on_rings(current, setup).has_whole_ticks()
         and not current.has_whole_ticks() {
       result is some(better)
         and better.has_whole_ticks()
@@ -82,17 +83,17 @@ fn best_new_ring(head: Head, current: Plan, largest: Ring) -> Plan? {
   }
 
   setups = new_setups(head, largest)
-  plans = setups.map(setup => Plan { ..current, setup })
+  plans = setups.map(setup => on_rings(current, setup))
   best = first_closest(plans)
   prove every setup: Setup {
-    if can_be_made(setup, head, largest) { best.is_as_close_as(Plan { ..current, setup }) }
+    if can_be_made(setup, head, largest) { best.is_as_close_as(on_rings(current, setup)) }
   } by {
     prove includes(setups, setup.crank_ring, setup.plate_ring)
-    closest_of_listed(best, plans, Plan { ..current, setup })
+    closest_of_listed(best, plans, on_rings(current, setup))
   }
 
   prove every setup: Setup {
-    if can_be_made(setup, head, largest) and Plan { ..current, setup }.has_whole_ticks() {
+    if can_be_made(setup, head, largest) and on_rings(current, setup).has_whole_ticks() {
       best.has_whole_ticks() and is_no_harder_to_make(best.setup, setup)
     }
   } by {
@@ -100,7 +101,7 @@ fn best_new_ring(head: Head, current: Plan, largest: Ring) -> Plan? {
       if plan.setup.has_rings(setup.crank_ring, setup.plate_ring) { plan.has_whole_ticks() }
     } by {
       // The listed plan on the same rings is exact too.
-      same_rings_same_error(plan, Plan { ..current, setup })
+      same_rings_same_error(plan, on_rings(current, setup))
     }
   }
 
@@ -113,9 +114,12 @@ fn best_new_ring(head: Head, current: Plan, largest: Ring) -> Plan? {
   if best.worst_error().is_less_than(current.worst_error()) { best } else { none }
 }
 
+// The same job on other rings. Rings are judged without gears.
+fn on_rings(plan: Plan, setup: Setup) -> Plan { Plan { job: plan.job, ratio: plan.ratio, setup } }
+
 // Once the ring is made, on any plate that has its partner, the job comes out as well as promised.
 pub proof fn promise_is_kept(better: Plan, later: Head) {
-  require later.ratio == better.ratio and is_owned(better.setup, later)
+  require later.ratio == better.ratio and better.train is none and is_owned(better.setup, later)
   claim if solver.solve(later, better.job) returns plan {
     plan.is_as_close_as(better) and if better.has_whole_ticks() { plan.has_whole_ticks() }
   }

@@ -2,29 +2,40 @@
 import ./angle { Angle }
 import ./head { Slack }
 import ./plan { Plan }
-import ./setup { Setup }
 import ./steps { Count, Step, steps }
 
 pub fn lines(plan: Plan, slack: Slack) -> List<Text> {
   // After the preparation, there's a line for each step, in order.
   claim result.ends_with(steps(plan, slack).map(step => describe_step(step, plan)))
-  claim result.size == preparation(plan.setup).size + steps(plan, slack).size
+  claim result.size == preparation(plan).size + steps(plan, slack).size
 
-  var page = preparation(plan.setup).map(action => indented(action))
+  var page = preparation(plan).map(action => indented(action))
   for step in steps(plan, slack) { page.push(describe_step(step, plan)) }
   page
 }
 
-fn preparation(setup: Setup) -> List<Text> {
+fn preparation(plan: Plan) -> List<Text> {
+  moving = if plan.train is none { "the work turns" } else { "the work and the plate both turn" }
+  ring = plan.setup.crank_ring
   [
-    match setup.plate_ring {
-      none => "Lock the plate."
-      some(ring) =>
-        "Unlock the plate, and seat the back pin in the {ring}-hole ring. Mark that hole 0."
-    },
-    "Crank forward until the work turns, to take up the slack.",
-    "Go on to a hole of the {setup.crank_ring}-hole ring, and seat the crank pin. Mark that hole 0.",
+    prepare_plate(plan),
+    "Crank forward until {moving}, to take up the slack.",
+    "Go on to a hole of the {ring}-hole ring, and seat the crank pin. Mark that hole 0.",
   ]
+}
+
+fn prepare_plate(plan: Plan) -> Text {
+  if plan.train is some(train) {
+    way = match train.direction {
+      :with_crank => "with"
+      :against_crank => "against"
+    }
+
+    return "Unlock the plate. Fit the gears, with idlers so that the plate turns {way} the crank."
+  }
+
+  ring = plan.setup.plate_ring else return "Lock the plate."
+  "Unlock the plate, and seat the back pin in the {ring}-hole ring. Mark that hole 0."
 }
 
 fn describe_step(step: Step, plan: Plan) -> Text {

@@ -4,18 +4,35 @@ import ./angle { Angle }
 import ./head { Ratio }
 import ./job { Job }
 import ./setup { Move, Setup, same_rings_same_ticks }
+import ./train { Train, Turns }
 
 part plan_lemmas
 
-pub data Plan { job: Job, ratio: Ratio, setup: Setup }
+// Gears go with one ring, and are only used when that's exact.
+pub data Plan { job: Job, ratio: Ratio, setup: Setup, train: Train? = none }
+  where if train is some(gears) {
+    setup.plate_ring is none
+      and gears.is_allowed(ratio)
+      and gears.is_exact(job, ratio, setup.crank_ring)
+  }
 
-// The ticks from the first cut to the true place of this one, times `job.whole`.
-fn Plan.target(self, cut: Int) -> i128 { i128(@job.part) * @ratio * @setup.ticks_per_turn * cut }
+// The turns of the crank that turn the work once, as they're counted on the plate.
+pub fn Plan.turns(self) -> Turns {
+  @train?.counted_turns(@ratio) else Turns { part: @ratio, whole: 1 }
+}
+
+// A true place can be between two ticks, so it's measured in this many parts of a tick.
+fn Plan.tick_parts(self) -> i128 { i128(@job.whole) * @turns().whole }
+
+// The parts of a tick from the first cut to the true place of this one.
+fn Plan.target(self, cut: Int) -> i128 {
+  i128(@job.part) * @turns().part * @setup.ticks_per_turn * cut
+}
 
 pub fn Plan.is_exact(self) -> Bool {
   claim result == @has_whole_ticks()
 
-  @target(1) % @job.whole == 0
+  @target(1) % @tick_parts() == 0
 }
 
 // The tick that's nearest a cut's true place. It's measured from the first cut and not from the one
@@ -23,21 +40,22 @@ pub fn Plan.is_exact(self) -> Bool {
 fn Plan.stop(self, cut: Int) -> Int {
   claim result == @nearest_tick(cut)
 
-  Int((2 * @target(cut) + @job.whole) / (2 * @job.whole))
+  // With four large gears, twice the target wouldn't fit an i128.
+  Int((@target(cut) + @tick_parts() / 2) / @tick_parts())
 }
 
-// The ticks by which a cut is past its true place, times `job.whole`.
-fn Plan.miss(self, cut: Int) -> i128 { i128(@stop(cut)) * @job.whole - @target(cut) }
+// The parts of a tick by which a cut is past its true place.
+fn Plan.miss(self, cut: Int) -> i128 { i128(@stop(cut)) * @tick_parts() - @target(cut) }
 
 fn Plan.miss_as_angle(self, miss: i128) -> Angle {
-  Angle { part: miss, whole: i128(@job.whole) * @ratio * @setup.ticks_per_turn }
+  Angle { part: miss, whole: i128(@job.whole) * @turns().part * @setup.ticks_per_turn }
 }
 
 // How far a cut is past its true place. It's negative if the cut falls short.
 pub fn Plan.error(self, cut: Int) -> Angle {
   require 0 <= cut <= @job.cuts
   claim never panics
-  claim result.whole == @job.whole * @ratio * @setup.ticks_per_turn
+  claim result.whole == @job.whole * @turns().part * @setup.ticks_per_turn
   claim result.part == @tick_offset(cut, @nearest_tick(cut))
 
   @miss_as_angle(@miss(cut))
@@ -46,7 +64,7 @@ pub fn Plan.error(self, cut: Int) -> Angle {
 // How far the worst cut is from its true place.
 pub fn Plan.worst_error(self) -> Angle {
   claim never panics
-  claim result.whole == @job.whole * @ratio * @setup.ticks_per_turn
+  claim result.whole == @job.whole * @turns().part * @setup.ticks_per_turn
   claim @is_worst_gap(result.part, @job.cuts)
 
   var worst: i128 = 0
@@ -61,6 +79,7 @@ pub spec fn Plan.is_as_close_as(self, other: Plan) -> Bool {
 
 // Whether two cuts that are meant for different places fall in the same one, on any turn.
 pub fn Plan.merges_cuts(self) -> Bool {
+  require @train is none
   claim result == any cut in 0..@job.cuts, earlier in 0..cut {
     @made_at(cut) == @made_at(earlier) and @meant_for(cut) != @meant_for(earlier)
   }
@@ -95,9 +114,9 @@ pub fn Plan.moves(self) -> List<Move> {
   // Every cut is reached.
   claim result.size == @job.move_count() and result.size >= @job.cuts - 1
 
-  // A full set of divisions totals `ratio` turns of the crank, which is one turn of the work.
+  // A full set of divisions totals one turn of the work.
   claim if @job.is_full_circle() {
-    @setup.adds_up(crank_total(result), plate_total(result), @ratio, 1)
+    @setup.adds_up(crank_total(result), plate_total(result), @turns().part, @turns().whole)
   }
 
   // Errors never build up: no holes are nearer to a cut than those that the moves lead to.
@@ -156,11 +175,11 @@ pub fn Plan.moves(self) -> List<Move> {
 pub spec fn crank_total(moves: [Move]) -> Int { moves.sum(move => move.crank) }
 pub spec fn plate_total(moves: [Move]) -> Int { moves.sum(move => move.plate) }
 
-// How far these holes are past a cut's true place, in turns of the crank, times `job.whole` and the
-// sizes of both rings. It doesn't mention ticks, so it can't share a mistake about them.
+// How far these holes are past a cut's true place, in turns of the crank, times `tick_parts` and
+// the sizes of both rings. It doesn't mention ticks, so it can't share a mistake about them.
 spec fn Plan.offset(self, cut: Int, crank: Int, plate: Int) -> Int {
-  reached = (crank * @setup.plate_stops() + plate * @setup.crank_ring) * @job.whole
-  wanted = cut * @job.part * @ratio * @setup.crank_ring * @setup.plate_stops()
+  reached = (crank * @setup.plate_stops() + plate * @setup.crank_ring) * @tick_parts()
+  wanted = cut * @job.part * @turns().part * @setup.crank_ring * @setup.plate_stops()
   reached - wanted
 }
 
@@ -170,7 +189,7 @@ pub spec fn Plan.gap(self, cut: Int, crank: Int, plate: Int) -> Int {
 
 // Whether these holes leave the work that far past a cut's true place.
 pub spec fn Plan.is_off_by(self, error: Angle, cut: Int, crank: Int, plate: Int) -> Bool {
-  error.part * @job.whole * @ratio * @setup.crank_ring * @setup.plate_stops()
+  error.part * @job.whole * @turns().part * @setup.crank_ring * @setup.plate_stops()
     == @offset(cut, crank, plate) * error.whole
 }
 
@@ -188,7 +207,7 @@ spec fn Plan.is_worst_gap(self, worst: Int, cuts: Int) -> Bool {
 
 // Whether the cuts are a whole number of ticks apart.
 pub spec fn Plan.has_whole_ticks(self) -> Bool {
-  @job.part * @ratio * @setup.ticks_per_turn % @job.whole == 0
+  @job.part * @turns().part * @setup.ticks_per_turn % @tick_parts() == 0
 }
 
 // The worst error is the largest of the cuts' errors.
@@ -215,14 +234,14 @@ pub proof fn exact_has_no_error(plan: Plan) {
     no_tick_is_nearer(
       plan,
       cut,
-      plan.job.part * plan.ratio * plan.setup.ticks_per_turn / plan.job.whole * cut,
+      plan.job.part * plan.turns().part * plan.setup.ticks_per_turn / plan.tick_parts() * cut,
     )
   }
 }
 
 // The error only depends on which rings are used.
 pub proof fn same_rings_same_error(plan: Plan, other: Plan) {
-  require plan.job == other.job and plan.ratio == other.ratio
+  require plan.job == other.job and plan.ratio == other.ratio and plan.train == other.train
   require plan.setup.has_rings(other.setup.crank_ring, other.setup.plate_ring)
   claim plan.worst_error() == other.worst_error()
   claim plan.has_whole_ticks() == other.has_whole_ticks()
@@ -232,7 +251,7 @@ pub proof fn same_rings_same_error(plan: Plan, other: Plan) {
 
 // If any holes at all make the spacing, forward or backward, the plan counts as exact.
 pub proof fn exact_holes_are_found(plan: Plan, crank: Int, plate: Int) {
-  claim if plan.setup.adds_up(crank, plate, plan.job.part * plan.ratio, plan.job.whole) {
+  claim if plan.setup.adds_up(crank, plate, plan.job.part * plan.turns().part, plan.tick_parts()) {
     plan.has_whole_ticks()
   }
 

@@ -20,3 +20,11 @@ test "going over the same slots again on purpose doesn't merge any" {
   job = Job { cuts: each(8, 21), part: 1, whole: 7 }
   expect not Plan { job, ratio: 40, setup: Setup(20) }.merges_cuts()
 }
+
+test "with gears, the holes are counted on the moving plate" {
+  // The plate turns twice, so the work takes 6 turns of the crank and not 4.
+  train = Train { spindle: 48, shaft: 24, direction: :against_crank }
+  plan = Plan { job: Job.divisions(9), ratio: 4, setup: Setup(15), train }
+  expect plan.moves() == List.filled(9, Move { crank: 10, plate: 0 })
+  expect plan.is_exact() and plan.worst_error().part == 0
+}

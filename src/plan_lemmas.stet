@@ -6,12 +6,13 @@ spec fn Plan.ticks_after(self, moves: [Move]) -> Int {
 }
 
 spec fn Plan.nearest_tick(self, cut: Int) -> Int {
-  (2 * @job.part * @ratio * @setup.ticks_per_turn * cut + @job.whole) / (2 * @job.whole)
+  (2 * @job.part * @turns().part * @setup.ticks_per_turn * cut + @tick_parts())
+    / (2 * @tick_parts())
 }
 
-// The same as `offset` and `gap`, but in ticks, times `job.whole`.
+// The same as `offset` and `gap`, but in parts of a tick.
 spec fn Plan.tick_offset(self, cut: Int, tick: Int) -> Int {
-  tick * @job.whole - @job.part * @ratio * @setup.ticks_per_turn * cut
+  tick * @tick_parts() - @job.part * @turns().part * @setup.ticks_per_turn * cut
 }
 
 spec fn Plan.tick_gap(self, cut: Int, tick: Int) -> Int {
@@ -32,7 +33,7 @@ proof fn gaps_agree(plan: Plan, cut: Int, crank: Int, plate: Int) {
 
 proof fn errors_agree(plan: Plan, error: Angle, cut: Int, crank: Int, plate: Int) {
   require error.part == plan.tick_offset(cut, plan.setup.ticks_in(crank, plate))
-  require error.whole == plan.job.whole * plan.ratio * plan.setup.ticks_per_turn
+  require error.whole == plan.job.whole * plan.turns().part * plan.setup.ticks_per_turn
   claim plan.is_off_by(error, cut, crank, plate)
 
   offsets_agree(plan, cut, crank, plate)
@@ -51,7 +52,7 @@ proof fn nearest_tick_is_nearest(plan: Plan, cut: Int, crank: Int, plate: Int) {
   no_tick_is_nearer(
     plan,
     cut,
-    plan.job.part * plan.ratio * plan.setup.ticks_per_turn / plan.job.whole * cut,
+    plan.job.part * plan.turns().part * plan.setup.ticks_per_turn / plan.tick_parts() * cut,
   )
   gaps_agree(plan, cut, crank, plate)
   prove every other_crank: Int, other_plate: Int {
@@ -66,10 +67,11 @@ proof fn nearest_tick_is_nearest(plan: Plan, cut: Int, crank: Int, plate: Int) {
 proof fn circle_closes(plan: Plan, crank: Int, plate: Int) {
   claim if plan.job.is_full_circle()
       and plan.setup.ticks_in(crank, plate) == plan.nearest_tick(plan.job.cuts) {
-    plan.setup.adds_up(crank, plate, plan.ratio, 1)
+    plan.setup.adds_up(crank, plate, plan.turns().part, plan.turns().whole)
   }
 
   prove if plan.job.is_full_circle() {
-    plan.nearest_tick(plan.job.cuts) == plan.ratio * plan.setup.ticks_per_turn
+    plan.nearest_tick(plan.job.cuts) * plan.turns().whole
+      == plan.turns().part * plan.setup.ticks_per_turn
   }
 }

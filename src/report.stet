@@ -7,6 +7,7 @@ import ./job { Job }
 import ./plan { Plan }
 import ./setup { Setup }
 import ./solver
+import ./train { Train }
 
 pub fn lines(head: Head, job: Job, largest_ring: Ring) -> List<Text> {
   // The page ends with the whole checklist, for the rings that were chosen and this head's slack.
@@ -14,7 +15,10 @@ pub fn lines(head: Head, job: Job, largest_ring: Ring) -> List<Text> {
 
   plan = solver.solve(head, job)
   var summary: List<Text> = ["{describe_job(job)} on a {head.ratio}:1 head"]
-  if plan.is_exact() {
+  if plan.train is some(train) {
+    summary.push("Exact, with {describe_setup(plan.setup)} and change gears.")
+    summary.push("Gears: {describe_train(train)}.")
+  } else if plan.is_exact() {
     summary.push("Exact, with {describe_setup(plan.setup)}.")
   } else {
     summary += describe_approximation(plan)
@@ -81,4 +85,11 @@ fn describe_setup(setup: Setup) -> Text {
   crank = "the crank pin in the {setup.crank_ring}-hole ring"
   ring = setup.plate_ring else return crank
   "{crank} and the back pin in the {ring}-hole ring"
+}
+
+fn describe_train(train: Train) -> Text {
+  spindle = "{train.spindle} on the spindle"
+  shaft = "{train.shaft} on the plate's shaft"
+  stud = train.stud else return "{spindle} drives {shaft}"
+  "{spindle} drives {stud.driven} on the stud, and {stud.driver} on the stud drives {shaft}"
 }

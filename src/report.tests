@@ -3,6 +3,7 @@ import ./fixtures { brown_and_sharpe, head_with, without_back_pin }
 import ./job { finest_division }
 import ./machinist
 import ./notation
+import ./train { Stud }
 import ./typing { Shop, TypedJob }
 
 fn check_page(head: Head, job: Job, largest_ring: Ring) {
@@ -76,4 +77,11 @@ test "ties are settled the same way, however the rings are listed" {
       expect lines(shuffled(head, u64(seed)), Job.divisions(count), largest_ring: 8) == page
     }
   }
+}
+
+test "gears are named from the spindle to the plate" {
+  train = Train { spindle: 24, shaft: 1000, direction: :with_crank }
+  expect describe_train(train) == "24 on the spindle drives 1000 on the plate's shaft"
+  expect describe_train(Train { ..train, stud: Stud { driven: 48, driver: 40 } })
+    == "24 on the spindle drives 48 on the stud, and 40 on the stud drives 1000 on the plate's shaft"
 }

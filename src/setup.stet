@@ -12,7 +12,7 @@ type TicksPerTurn = Int where 1 <= it <= max_holes * max_holes
 
 pub type Setup {
   pub readonly crank_ring: Ring,
-  pub readonly plate_ring: Ring?,  // This is none if the plate stays locked.
+  pub readonly plate_ring: Ring?,  // This is none if the plate is locked or geared.
   pub readonly ticks_per_turn: TicksPerTurn,
   pitches: Pitches,
 }

@@ -19,7 +19,10 @@ proof fn counts_as_exact(head: Head, plan: Plan) {
 // A plan that's as close as all that are listed is as close as any other on the same rings.
 pub proof fn closest_of_listed(best: Plan, listed: [Plan], other: Plan) {
   require every plan in listed {
-    plan.job == other.job and plan.ratio == other.ratio and best.is_as_close_as(plan)
+    plan.job == other.job
+      and plan.ratio == other.ratio
+      and plan.train == other.train
+      and best.is_as_close_as(plan)
   }
 
   require any plan in listed {

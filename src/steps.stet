@@ -28,7 +28,7 @@ pub fn steps(plan: Plan, slack: Slack) -> List<Step> {
   // Whatever goes backward, the very next step goes forward by at least the slack.
   claim takes_up_slack(result, setup, slack)
 
-  // With the plate locked, only the crank moves.
+  // On one ring, the hands only move the crank.
   claim if setup.plate_ring is none { only_cranks(result) }
 
   // Every cut is made once, in order.
@@ -47,7 +47,12 @@ pub fn steps(plan: Plan, slack: Slack) -> List<Step> {
   }
 
   claim if plan.job.cuts * plan.job.part == plan.job.whole {
-    setup.adds_up(crank_counted(result, setup), plate_counted(result, setup), plan.ratio, 1)
+    setup.adds_up(
+      crank_counted(result, setup),
+      plate_counted(result, setup),
+      plan.turns().part,
+      plan.turns().whole,
+    )
   }
 
   moves = plan.moves()

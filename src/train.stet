@@ -1,0 +1,55 @@
+// Change gears from the spindle to the plate, which turn the plate while the machinist cranks. This
+// is differential indexing.
+import ./head { Gear, Ratio, Ring }
+import ./job { Job }
+
+// The way that the idlers make the plate turn.
+pub type Direction = with_crank | against_crank
+
+// Two gears that turn together, between the spindle's gear and the one on the plate's shaft.
+pub data Stud { driven: Gear, driver: Gear }
+
+pub data Train { spindle: Gear, stud: Stud? = none, shaft: Gear, direction: Direction }
+
+// `part / whole` turns for each turn of the work.
+pub data Turns { part: Int, whole: Int }
+
+pub fn Train.plate_turns(self) -> Turns {
+  match @stud {
+    none => Turns { part: @spindle, whole: @shaft }
+    some(stud) => Turns { part: @spindle * stud.driver, whole: stud.driven * @shaft }
+  }
+}
+
+// The crank's turns, as they're counted on the moving plate.
+pub fn Train.counted_turns(self, ratio: Ratio) -> Turns {
+  plate = @plate_turns()
+  match @direction {
+    :with_crank => Turns { ..plate, part: ratio * plate.whole - plate.part }
+    :against_crank => Turns { ..plate, part: ratio * plate.whole + plate.part }
+  }
+}
+
+// The plate may turn at most half as fast as the crank.
+pub fn Train.is_allowed(self, ratio: Ratio) -> Bool {
+  2 * @plate_turns().part <= ratio * @plate_turns().whole
+}
+
+// Whether the job's cuts are a whole number of holes apart on this ring.
+pub fn Train.is_exact(self, job: Job, ratio: Ratio, ring: Ring) -> Bool {
+  turns = @counted_turns(ratio)
+  i128(job.part) * turns.part * ring % (i128(job.whole) * turns.whole) == 0
+}
+
+test "a plate that turns with the crank leaves fewer turns to count" {
+  train = Train { spindle: 56, shaft: 24, direction: :with_crank }
+  expect train.counted_turns(40) == Turns { part: 904, whole: 24 }
+  expect Train { ..train, direction: :against_crank }.counted_turns(40)
+    == Turns { part: 1016, whole: 24 }
+}
+
+test "the plate may turn half the ratio, and no more" {
+  stud = Stud { driven: 24, driver: 48 }
+  train = Train { spindle: 100, stud, shaft: 40, direction: each(Direction.all) }
+  expect train.is_allowed(10) and not train.is_allowed(9)
+}
