@@ -1,12 +1,9 @@
 // Finds a ring worth making, for a job that the owned rings can only approximate.
 import ./angle { rounding_keeps_order }
 import ./head { Head, Ring }
-import ./job { Parts }
 import ./plan { Plan, exact_has_no_error, same_rings_same_error }
 import ./setup { Setup }
 import ./solver { closest_of_listed, includes, is_owned }
-
-part advice_lemmas
 
 pub type Advice =
   | make(Plan)     // The plan's crank ring is worth making.
@@ -221,9 +218,7 @@ pub fn holes_for_exact(plan: Plan) -> Int {
   claim result > 0 and is_exact_alone(plan, result)
   claim every holes in 1..result { not is_exact_alone(plan, holes) }
 
-  divisions = plan.job.whole / plan.job.whole.gcd(plan.job.part)
-  proof exact_rings_are_multiples(plan, divisions, divisions / divisions.gcd(plan.ratio))
-  divisions / divisions.gcd(plan.ratio)
+  plan.job.least_factor(plan.ratio)
 }
 
 spec fn is_in_order(setups: [Setup]) -> Bool {

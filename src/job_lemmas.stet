@@ -1,5 +1,5 @@
-// The number theory behind `holes_for_exact`.
-part of advice
+// The number theory behind `Job.least_factor`.
+part of job
 
 // A common divisor of two numbers `a` and `b` that's also `x * a + y * b`.
 spec data Bezout { divisor: Int, x: Int, y: Int, a_times: Int, b_times: Int }
@@ -43,14 +43,12 @@ proof fn lowest_terms(whole: Parts, part: Parts, lowest: Int, n: Int) {
   }
 }
 
-proof fn exact_rings_are_multiples(plan: Plan, divisions: Int, fewest: Int) {
-  require divisions == plan.job.whole / plan.job.whole.gcd(plan.job.part)
-  require fewest == divisions / divisions.gcd(plan.ratio)
-  claim fewest > 0
-  claim every holes in 1..=fewest { is_exact_alone(plan, holes) == (holes == fewest) }
+proof fn factors_are_multiples(job: Job, known: Parts, divisions: Int, least: Int, factor: Int) {
+  require divisions == job.whole / job.whole.gcd(job.part)
+  require least == divisions / divisions.gcd(known), factor >= 0
+  claim least > 0
+  claim job.comes_round(known * factor) == (factor % least == 0)
 
-  prove every holes in 1..=fewest { is_exact_alone(plan, holes) == (holes == fewest) } by {
-    lowest_terms(plan.job.whole, plan.job.part, divisions, plan.ratio * holes)
-    lowest_terms(divisions, plan.ratio, fewest, holes)
-  }
+  lowest_terms(job.whole, job.part, divisions, known * factor)
+  lowest_terms(divisions, known, least, factor)
 }
