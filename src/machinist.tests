@@ -1,5 +1,6 @@
 // A model machinist reads the printed page and follows it on a head whose worm has slack. What
 // happens is compared with a search of every hole. None of this uses the program's arithmetic.
+import ./fitter { Fitting, best_fitting }
 import ./head { Head, Ring }
 import ./job { Job }
 
@@ -44,17 +45,27 @@ fn is_spacing(part: i128, whole: i128, text: Str) -> Bool {
     and tenths_in(text) == Int(tenths).clamp(1, tenths_per_turn - 1)
 }
 
-// Distances are in 1 / (crank_ring * plate_ring) of a turn of the crank.
+// Distances are in 1 / (crank_ring * plate_ring * driven) of a turn of the crank. They're what the
+// hands move, and any gears turn the plate a further `drivers / driven` for each turn of the work.
 type Machine {
   crank_ring: Int,
   plate_ring: Int,
   slack_degrees: Int,
+  drivers: Int = 0,
+  driven: Int = 1,
   crank_holes: Int = 0,
   plate_holes: Int = 0,
   work: Int = 0,
 }
 
-fn Machine.worm(self) -> Int { @crank_holes * @plate_ring + @plate_holes * @crank_ring }
+fn Machine.worm(self) -> Int {
+  (@crank_holes * @plate_ring + @plate_holes * @crank_ring) * @driven
+}
+
+// The hands make those of the worm's turns that the gears don't.
+fn Machine.one_turn(self, ratio: Int) -> Int {
+  (ratio * @driven - @drivers) * @crank_ring * @plate_ring
+}
 
 // Follows a line such as "Plate back 1 turn + 5 holes, to hole 18".
 fn Machine.obey(edit self, line: Str) {
@@ -70,13 +81,13 @@ fn Machine.obey(edit self, line: Str) {
   expect integers_in(landing) == [total.floor_mod(ring)]
 
   // The worm pushes the work forward at once, but crosses the slack before it pulls it back.
-  slack = (@slack_degrees * @crank_ring * @plate_ring).ceil_div(360)
+  slack = (@slack_degrees * @crank_ring * @plate_ring * @driven).ceil_div(360)
   @work = @work.clamp(@worm(), @worm() + slack)
 }
 
 // Returns where the work was at each cut, and at the check if there is one.
 fn follow_checklist(page: [Text], head: Head, job: Job, take machine: Machine) -> List<Int> {
-  turn = head.ratio * machine.crank_ring * machine.plate_ring
+  turn = machine.one_turn(head.ratio)
   var places = List<Int>()
   for line in page {
     if line.contains(", to hole") { machine.obey(line) }
@@ -289,6 +300,37 @@ fn check_preparation(page: [Text], rings: [Int]) {
   expect crank.contains("the {rings[0]}-hole ring, and seat the crank pin")
 }
 
+fn check_geared_page(page: [Text], head: Head, job: Job, best: Fitting) {
+  expect page[1] == "Exact, with the crank pin in the {best.ring}-hole ring and change gears."
+  expect page[2].starts_with("Gears: ") and integers_in(page[2]) == best.teeth
+  expect page[3] == ""
+  way = if best.is_against { "against" } else { "with" }
+  expect page[4].contains("Unlock the plate") and page[4].ends_with("turns {way} the crank.")
+  expect page[5].contains("Crank forward until the work and the plate both turn")
+  expect page[6].contains("the {best.ring}-hole ring, and seat the crank pin")
+
+  // Only the crank moves, and no cut has an error, so the machinist has to find each in its place.
+  for line in page[7..] {
+    expect line.starts_with("[ ] C") or line.starts_with("    [ ] Crank forward")
+    expect not line.contains("(")
+  }
+
+  (drivers, driven) = best.plate_turns()
+  machine = Machine {
+    crank_ring: best.ring,
+    plate_ring: 1,
+    slack_degrees: head.slack,
+    drivers,
+    driven,
+  }
+
+  check_cautions(page, follow_checklist(page, head, job, machine))
+}
+
+fn has_exact_ring(head: Head, job: Job) -> Bool {
+  head.plates.any(plate => plate.rings.any(ring => least_error(head, job, ring, 1).size == 0))
+}
+
 pub fn check_page(page: [Text], head: Head, job: Job, largest_ring: Ring) {
   rings = integers_in(page[1])
   expect head.plates.any(plate => rings.all(ring => plate.rings.has(ring)))
@@ -297,6 +339,12 @@ pub fn check_page(page: [Text], head: Head, job: Job, largest_ring: Ring) {
   }
 
   check_heading(page[0], head, job)
+  if not has_exact_ring(head, job) and best_fitting(head, job) is some(best) {
+    check_geared_page(page, head, job, best)
+    return
+  }
+
+  expect not page.any(line => line.lower_ascii().contains("gears"))
   check_preparation(page, rings)
 
   crank_ring = rings[0]

@@ -1,10 +1,10 @@
 import random
-import ./fixtures { brown_and_sharpe, head_with, without_back_pin }
+import ./fixtures { brown_and_sharpe, head_with, standard_gears, without_back_pin }
 import ./job { finest_division }
 import ./machinist
 import ./notation
 import ./train { Stud }
-import ./typing { Shop, TypedJob }
+import ./typing { GearedShop, Shop, TypedJob }
 
 fn check_page(head: Head, job: Job, largest_ring: Ring) {
   machinist.check_page(lines(head, job, largest_ring), head, job, largest_ring)
@@ -56,10 +56,11 @@ test "any ring that the advice names is one ring to `-r`" (needed: Ring, largest
 }
 
 fn shuffled(take head: Head, seed: u64) -> Head {
-  var rng = random.new(seed), plates = head.plates
+  var rng = random.new(seed), plates = head.plates, gears = head.gears
   rng.shuffle(edit plates)
   for edit plate in plates { rng.shuffle(edit plate.rings) }
-  Head { ..head, plates }
+  rng.shuffle(edit gears)
+  Head { ..head, plates, gears }
 }
 
 test "the order in which rings are listed doesn't matter" (shop: Shop, typed: TypedJob, seed: u64) {
@@ -84,4 +85,27 @@ test "gears are named from the spindle to the plate" {
   expect describe_train(train) == "24 on the spindle drives 1000 on the plate's shaft"
   expect describe_train(Train { ..train, stud: Stud { driven: 48, driver: 40 } })
     == "24 on the spindle drives 48 on the stud, and 40 on the stud drives 1000 on the plate's shaft"
+}
+
+test "every division up to 400 on the Brown & Sharpe plates, with the standard gears" {
+  set_time_limit(120s)
+  head = Head { ..brown_and_sharpe(), gears: standard_gears }
+  for count in 2..=400 { check_page(head, Job.divisions(count), largest_ring: 30) }
+}
+
+test "any divisions or spacing with any few gears" (geared: GearedShop, part: Small, rest: Medium) {
+  check_page(geared.head(), Job.divisions(1 + part), geared.shop.largest_ring)
+  check_page(geared.head(), Job { cuts: 9, part, whole: part + rest }, geared.shop.largest_ring)
+}
+
+test "ties between trains are settled the same way, however the gears are listed" {
+  rings = head_with([[4, 6], [3, 2]], ratio: each(1, 4, 9))
+  head = Head { ..rings, gears: [1, 2, 2, 3, 4, 6, 12] }
+  for count in 2..=60 {
+    page = lines(head, Job.divisions(count), largest_ring: 8)
+    machinist.check_page(page, head, Job.divisions(count), largest_ring: 8)
+    for seed in 0..4 {
+      expect lines(shuffled(head, u64(seed)), Job.divisions(count), largest_ring: 8) == page
+    }
+  }
 }

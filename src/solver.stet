@@ -1,4 +1,5 @@
-// Chooses the rings for a job.
+// Chooses the rings for a job, and whether to use gears.
+import ./gearing { best_gearing }
 import ./head { Head, Ring, Slack }
 import ./job { Job }
 import ./plan { Plan, exact_has_no_error, exact_holes_are_found, same_rings_same_error }
@@ -10,7 +11,7 @@ part solver_lemmas
 pub fn solve(head: Head, job: Job) -> Plan {
   claim result.job == job and result.ratio == head.ratio and is_owned(result.setup, head)
 
-  // Without a back pin, the plate stays locked.
+  // Without a back pin, it uses one ring.
   claim head.has_back_pin or result.setup.plate_ring is none
 
   // With one, if any holes on two rings of a plate make the spacing, the answer is exact.
@@ -55,7 +56,14 @@ pub fn solve(head: Head, job: Job) -> Plan {
     counts_as_exact(head, plan)
   }
 
-  best = preferred(plans, head.slack)
+  // Gears come after one exact ring, and before all else.
+  has_exact_ring = plans.any(plan => plan.setup.plate_ring is none and plan.is_exact())
+  best = if not has_exact_ring and best_gearing(head, job) is some(found) {
+    Plan { job, ratio: head.ratio, setup: Setup(found.ring), train: found.train }
+  } else {
+    preferred(plans, head.slack)
+  }
+
   prove every setup: Setup {
     if is_owned(setup, head) { best.is_as_close_as(Plan { job, ratio: head.ratio, setup }) }
   } by {

@@ -1,4 +1,4 @@
-import ./fixtures { brown_and_sharpe, head_with }
+import ./fixtures { brown_and_sharpe, head_with, standard_gears }
 
 test "the smallest ring that's exact is chosen" {
   for (divisions, ring) in [(2, 15), (6, 15), (7, 21), (13, 39), (98, 49), (360, 18)] {
@@ -27,4 +27,11 @@ test "with nothing exact, the closest rings are chosen" {
 test "a second ring isn't used unless it gets closer" {
   just_over_half = Job { cuts: 2, part: 501, whole: 1000 }
   expect solve(head_with([[3, 2]], ratio: 1), just_over_half).setup == Setup(2)
+}
+
+test "the standard gears leave only 383 inexact, of the divisions up to 400" {
+  head = Head { ..brown_and_sharpe(), gears: standard_gears }
+  for count in 2..=400 {
+    expect solve(head, Job.divisions(count)).is_exact() == (count != 383)
+  }
 }

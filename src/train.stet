@@ -41,6 +41,23 @@ pub fn Train.is_exact(self, job: Job, ratio: Ratio, ring: Ring) -> Bool {
   i128(job.part) * turns.part * ring % (i128(job.whole) * turns.whole) == 0
 }
 
+// Whether there's a gear of its own for each place in the train.
+pub fn Train.is_made_from(self, gears: [Gear]) -> Bool {
+  needed = @gears()
+  needed.all(size => needed.count(gear => gear == size) <= gears.count(gear => gear == size))
+}
+
+fn Train.gears(self) -> List<Gear> {
+  stud = @stud else return [@spindle, @shaft]
+  [@spindle, stud.driven, stud.driver, @shaft]
+}
+
+test "a size that's used twice takes two gears" {
+  stud = Stud { driven: 48, driver: 24 }
+  train = Train { spindle: 24, stud, shaft: 56, direction: :with_crank }
+  expect train.is_made_from([56, 24, 48, 24]) and not train.is_made_from([56, 24, 48, 48])
+}
+
 test "a plate that turns with the crank leaves fewer turns to count" {
   train = Train { spindle: 56, shaft: 24, direction: :with_crank }
   expect train.counted_turns(40) == Turns { part: 904, whole: 24 }

@@ -1,6 +1,6 @@
 // Command lines for tests. Each is made from plain numbers, which also say what it should mean, so
 // that nothing here depends on how the program reads it.
-import ./head { Head, Plate, Ring }
+import ./head { Gear, Head, Plate, Ring }
 import ./job { Job }
 
 type Small = Int where 1 <= it <= 30
@@ -25,6 +25,19 @@ pub fn Shop.words(self) -> Text {
   plates = @plates.map(rings => "-r " + rings.map(ring => "{ring}").join(","))
   pin = if @has_back_pin { "" } else { " --no-back-pin" }
   "{plates.join(" ")} --ratio {@ratio} --slack {@slack} --largest-ring {@largest_ring}{pin}"
+}
+
+type SmallGears = List<Small> where 1 <= it.size <= 6
+
+pub data GearedShop { shop: Shop, gears: SmallGears }
+
+pub fn GearedShop.head(self) -> Head {
+  Head { ..@shop.head(), gears: @gears.map(gear => Gear(gear)) }
+}
+
+pub fn GearedShop.words(self) -> Text {
+  lists = @gears.chunks(4).map(gears => "--gears " + gears.map(gear => "{gear}").join(","))
+  "{@shop.words()} {lists.join(" ")}"
 }
 
 type Count = Int where 2 <= it <= 60
