@@ -60,3 +60,11 @@ pub fn best_fitting(head: Head, job: Job) -> Fitting? {
     (drivers.abs() * 1_000_000_000_000 / driven, fitting.is_against, fitting.ring, fitting.teeth)
   })
 }
+
+pub fn smallest_gear_that_helps(head: Head, job: Job) -> Int? {
+  for gear in 20..=127 {
+    if best_fitting(Head { ..head, gears: head.gears + [gear] }, job) is not none { return gear }
+  }
+
+  none
+}

@@ -1,7 +1,11 @@
-// Chooses the change gears for a job.
+// Chooses the change gears for a job, and finds one worth getting if those that are owned won't do.
 import ./head { Gear, Head, Ratio, Ring }
 import ./job { Job }
 import ./train { Direction, Stud, Train }
+
+// The sizes of gear that can be suggested.
+pub const smallest_new_gear = 20
+pub const largest_new_gear = 127
 
 // A train, and the ring that it goes with.
 pub data Gearing { train: Train, ring: Ring }
@@ -15,6 +19,23 @@ pub fn best_gearing(head: Head, job: Job) -> Gearing? {
   }
 
   best
+}
+
+// The smallest new gear that makes an exact train, for a job that has none now.
+pub fn gear_worth_getting(head: Head, job: Job) -> Gear? {
+  for gear in smallest_new_gear..=largest_new_gear {
+    if is_in_exact_train(gear, head.with_gear(gear), job) { return gear }
+  }
+
+  none
+}
+
+// A gear on the stud can change places with the spindle's or the shaft's, so only those are tried.
+fn is_in_exact_train(gear: Gear, head: Head, job: Job) -> Bool {
+  sizes = gear_sizes(head)
+  on_spindle = exact_gearings(head, job, spindles: [gear], shafts: sizes)
+  on_shaft = exact_gearings(head, job, spindles: sizes, shafts: [gear])
+  not (on_spindle.is_empty() and on_shaft.is_empty())
 }
 
 fn Gearing.is_as_good_as(self, other: Gearing) -> Bool {

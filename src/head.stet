@@ -26,3 +26,5 @@ pub data Head {
   has_back_pin: Bool,      // Without one, two rings can't be combined.
   gears: List<Gear> = [],  // A size that's here twice is two gears.
 } where plates.size > 0
+
+pub fn Head.with_gear(self, gear: Gear) -> Head { Head { ..self, gears: @gears + [gear] } }

@@ -1,6 +1,6 @@
 // A model machinist reads the printed page and follows it on a head whose worm has slack. What
 // happens is compared with a search of every hole. None of this uses the program's arithmetic.
-import ./fitter { Fitting, best_fitting }
+import ./fitter { Fitting, best_fitting, smallest_gear_that_helps }
 import ./head { Head, Ring }
 import ./job { Job }
 
@@ -270,6 +270,15 @@ fn check_advice(page: [Text], head: Head, job: Job, current: Worst, largest_ring
   expect integers_in(text_after("An exact ring would need", page)) == [Int(holes_needed(head, job))]
 }
 
+// It comes straight after the ring advice.
+fn check_gear_advice(page: [Text], at: Int, head: Head, job: Job) {
+  expect page[at - 1].contains("An exact ring would need") or page[at - 1].ends_with("be exact.")
+  expect page[at] == match smallest_gear_that_helps(head, job) {
+    some(gear) => "Gear worth getting: {gear} teeth. It would be exact."
+    none => "No new gear of 20 to 127 teeth would be exact."
+  }
+}
+
 fn text_after(words: Str, page: [Text]) -> Text {
   line = page.first_where(line => line.contains(words)) else panic("the page says \"{words}\"")
   line.cut_text(words).1 else ""
@@ -375,4 +384,8 @@ pub fn check_page(page: [Text], head: Head, job: Job, largest_ring: Ring) {
     expect error.is_printed_as(head, job, page[2])
     check_advice(page, head, job, error, largest_ring)
   }
+
+  gear_advice = page.find_where(line => line.contains("teeth"))
+  expect (gear_advice is not none) == (error.size > 0 and not head.gears.is_empty())
+  if gear_advice is some(at) { check_gear_advice(page, at, head, job) }
 }

@@ -533,6 +533,65 @@ test "a full set with gears and no back pin, with the plate at half the ratio" w
   })
 }
 
+test "a job that's still approximate gets a gear worth getting" with scenarios {
+  expected = """
+    3 cuts 0°56'23.8" apart on a 40:1 head
+    Approximate, with the crank pin in the 41-hole ring and the back pin in the 39-hole ring.
+    The worst cut is 0.1" from its true place.
+    Ring worth making: 197 holes, on the same plate as your 47-hole ring, if you have a back pin.
+    It would bring the worst error down to under 0.1". An exact ring would need 383 holes.
+    Gear worth getting: 20 teeth. It would be exact.
+    To move the plate, pull the back pin and leave the crank pin seated.
+
+        [ ] Unlock the plate, and seat the back pin in the 39-hole ring. Mark that hole 0.
+        [ ] Crank forward until the work turns, to take up the slack.
+        [ ] Go on to a hole of the 41-hole ring, and seat the crank pin. Mark that hole 0.
+    [ ] Cut 1 at 0°00'00.0"
+        [ ] Crank forward 19 holes, to hole 19
+        [ ] Plate back 24 holes, to hole 15
+        [ ] Plate forward 10 holes, to hole 25, to take up the slack
+    [ ] Cut 2 at 0°56'23.8" (0.1" past)
+        [ ] Crank forward 19 holes, to hole 38
+        [ ] Plate back 24 holes, to hole 1
+        [ ] Plate forward 10 holes, to hole 11, to take up the slack
+    [ ] Cut 3 at 1°52'47.6" (0.1" past)
+
+    """
+  with_tool(() => {
+    expect run_command("{three_plates} {twelve_gears} 3x383") == CommandResult { stdout: expected }
+  })
+}
+
+test "it may be that no new gear is exact" with scenarios {
+  expected = """
+    2 cuts 10°00'07.0" apart on a 40:1 head
+    Approximate, with the crank pin in the 37-hole ring.
+    The worst cut is 1'44.3" from its true place.
+    Ring worth making: 9 holes.
+    It would bring the worst error down to 7.0". An exact ring would need 32400 holes.
+    No new gear of 20 to 127 teeth would be exact.
+
+        [ ] Lock the plate.
+        [ ] Crank forward until the work turns, to take up the slack.
+        [ ] Go on to a hole of the 37-hole ring, and seat the crank pin. Mark that hole 0.
+    [ ] Cut 1 at 0°00'00.0"
+        [ ] Crank forward 1 turn + 4 holes, to hole 4
+    [ ] Cut 2 at 10°00'07.0" (1'44.3" short)
+
+    """
+  with_tool(() => {
+    expect run_command("-r 37,39,41,43,47,49 --gears 24,56 --no-back-pin 10d0m7s")
+      == CommandResult { stdout: expected }
+  })
+}
+
+test "once the gear worth getting is listed, the job is exact" with scenarios {
+  with_tool(() => {
+    page = page_for("{three_plates} {twelve_gears} --gears 20 383")
+    expect page[1].starts_with("Exact") and page[2].contains(" 20 on the ")
+  })
+}
+
 // Returns the lines that a command prints, which has to succeed.
 fn page_for(arguments: Str) -> List<Text> {
   outcome = run_command(arguments)

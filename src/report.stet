@@ -2,6 +2,7 @@
 import ./advice
 import ./angle { Angle }
 import ./checklist
+import ./gearing { gear_worth_getting, largest_new_gear, smallest_new_gear }
 import ./head { Head, Ring }
 import ./job { Job }
 import ./plan { Plan }
@@ -23,6 +24,7 @@ pub fn lines(head: Head, job: Job, largest_ring: Ring) -> List<Text> {
   } else {
     summary += describe_approximation(plan)
     summary += describe_advice(head, plan, largest_ring)
+    if not head.gears.is_empty() { summary.push(describe_new_gear(head, job)) }
   }
 
   if plan.setup.plate_ring is not none {
@@ -69,6 +71,13 @@ fn describe_new_ring(setup: Setup) -> Text {
   holes = ring_size(setup.crank_ring)
   partner = setup.plate_ring else return holes
   "{holes}, on the same plate as your {partner}-hole ring, if you have a back pin"
+}
+
+fn describe_new_gear(head: Head, job: Job) -> Text {
+  match gear_worth_getting(head, job) {
+    some(gear) => "Gear worth getting: {gear} teeth. It would be exact."
+    none => "No new gear of {smallest_new_gear} to {largest_new_gear} teeth would be exact."
+  }
 }
 
 // This has no commas, since `-r` would read 1,009 as two rings.
