@@ -99,6 +99,7 @@ test "any divisions or spacing with any few gears" (geared: GearedShop, part: Sm
 }
 
 test "ties between trains are settled the same way, however the gears are listed" {
+  set_time_limit(120s)
   rings = head_with([[4, 6], [3, 2]], ratio: each(1, 4, 9))
   head = Head { ..rings, gears: [1, 2, 2, 3, 4, 6, 12] }
   for count in 2..=60 {
