@@ -1,8 +1,8 @@
 // Where each cut of a job falls on the chosen rings, and the moves between the cuts.
 // Cuts are counted from 0 here.
 import ./angle { Angle }
-import ./head { Ratio }
-import ./job { Job }
+import ./head { Ratio, max_holes, max_ratio, max_teeth }
+import ./job { Job, finest_division, max_cuts }
 import ./setup { Move, Setup, same_rings_same_ticks }
 import ./train { Train, Turns }
 
@@ -21,31 +21,38 @@ pub fn Plan.turns(self) -> Turns {
   @train?.counted_turns(@ratio) else Turns { part: @ratio, whole: 1 }
 }
 
-// A true place can be between two ticks, so it's measured in this many parts of a tick.
-fn Plan.tick_parts(self) -> i128 { i128(@job.whole) * @turns().whole }
+// The cuts' true places are `part / whole` ticks apart.
+data Spacing { part: SpacingPart, whole: SpacingWhole }
 
-// The parts of a tick from the first cut to the true place of this one.
-fn Plan.target(self, cut: Int) -> i128 {
-  i128(@job.part) * @turns().part * @setup.ticks_per_turn * cut
+// These follow from the limits on a job and a head. They spare each cut a check for overflow.
+const max_whole = i128(finest_division) * max_teeth * max_teeth
+type Cut = Int where 0 <= it <= max_cuts
+type SpacingPart = i128 where 0 <= it <= max_whole * (max_ratio + 1) * max_holes
+type SpacingWhole = i128 where 1 <= it <= max_whole
+
+fn Plan.spacing(self) -> Spacing {
+  turns = @turns()
+  Spacing {
+    part: i128(@job.part) * turns.part * @setup.ticks_per_turn,
+    whole: i128(@job.whole) * turns.whole,
+  }
 }
 
 pub fn Plan.is_exact(self) -> Bool {
   claim result == @has_whole_ticks()
 
-  @target(1) % @tick_parts() == 0
+  @spacing().part % @spacing().whole == 0
 }
 
 // The tick that's nearest a cut's true place. It's measured from the first cut and not from the one
 // before, so no cut inherits another's error.
-fn Plan.stop(self, cut: Int) -> Int {
-  claim result == @nearest_tick(cut)
-
-  // With four large gears, twice the target wouldn't fit an i128.
-  Int((@target(cut) + @tick_parts() / 2) / @tick_parts())
+fn Spacing.stop(self, cut: Cut) -> Int {
+  // With four large gears, twice the product wouldn't fit an i128.
+  Int((@part * cut + @whole / 2) / @whole)
 }
 
-// The parts of a tick by which a cut is past its true place.
-fn Plan.miss(self, cut: Int) -> i128 { i128(@stop(cut)) * @tick_parts() - @target(cut) }
+// The ticks by which a cut is past its true place, times `whole`.
+fn Spacing.miss(self, cut: Cut) -> i128 { i128(@stop(cut)) * @whole - @part * cut }
 
 fn Plan.miss_as_angle(self, miss: i128) -> Angle {
   Angle { part: miss, whole: i128(@job.whole) * @turns().part * @setup.ticks_per_turn }
@@ -58,7 +65,7 @@ pub fn Plan.error(self, cut: Int) -> Angle {
   claim result.whole == @job.whole * @turns().part * @setup.ticks_per_turn
   claim result.part == @tick_offset(cut, @nearest_tick(cut))
 
-  @miss_as_angle(@miss(cut))
+  @miss_as_angle(@spacing().miss(cut))
 }
 
 // How far the worst cut is from its true place.
@@ -67,8 +74,9 @@ pub fn Plan.worst_error(self) -> Angle {
   claim result.whole == @job.whole * @turns().part * @setup.ticks_per_turn
   claim @is_worst_gap(result.part, @job.cuts)
 
+  spacing = @spacing()
   var worst: i128 = 0
-  for cut in 1..@job.cuts { worst = max(worst, @miss(cut).abs()) }
+  for cut in 1..@job.cuts { worst = max(worst, spacing.miss(cut).abs()) }
 
   @miss_as_angle(worst)
 }
@@ -84,6 +92,7 @@ pub fn Plan.merges_cuts(self) -> Bool {
     @made_at(cut) == @made_at(earlier) and @meant_for(cut) != @meant_for(earlier)
   }
 
+  spacing = @spacing()
   var wanted_at = Map<Int, i128>()
   for cut in 0..@job.cuts {
     invariant every done in 0..cut {
@@ -94,7 +103,7 @@ pub fn Plan.merges_cuts(self) -> Bool {
       any done in 0..cut { tick == @made_at(done) and wanted == @meant_for(done) }
     }
 
-    tick = @stop(cut) % (@ratio * @setup.ticks_per_turn)
+    tick = spacing.stop(cut) % (@ratio * @setup.ticks_per_turn)
     wanted = i128(cut) * @job.part % @job.whole
     if wanted_at.get_or_insert(tick, wanted) != wanted { return true }
   }
@@ -144,12 +153,13 @@ pub fn Plan.moves(self) -> List<Move> {
     if @setup.plate_ring is some(ring) { -ring < move.plate < ring } else { move.plate == 0 }
   }
 
+  spacing = @spacing()
   var moves = List<Move>()
   for cut in 0..@job.move_count() {
     invariant moves.size == cut
     invariant every done in 0..=cut { @ticks_after(moves[..done]) == @nearest_tick(done) }
 
-    moves.push(@setup.move(@stop(cut + 1) - @stop(cut)))
+    moves.push(@setup.move(spacing.stop(cut + 1) - spacing.stop(cut)))
   }
 
   prove every cut in 0..=moves.size {
@@ -174,6 +184,9 @@ pub fn Plan.moves(self) -> List<Move> {
 
 pub spec fn crank_total(moves: [Move]) -> Int { moves.sum(move => move.crank) }
 pub spec fn plate_total(moves: [Move]) -> Int { moves.sum(move => move.plate) }
+
+// A true place can be between two ticks, so it's measured in this many parts of a tick.
+spec fn Plan.tick_parts(self) -> Int { @job.whole * @turns().whole }
 
 // How far these holes are past a cut's true place, in turns of the crank, times `tick_parts` and
 // the sizes of both rings. It doesn't mention ticks, so it can't share a mistake about them.
