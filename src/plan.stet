@@ -18,11 +18,18 @@ pub data Plan { job: Job, ratio: Ratio, setup: Setup, train: Train? = none }
 
 // The turns of the crank that turn the work once, as they're counted on the plate.
 pub fn Plan.turns(self) -> Turns {
+  claim never panics
+  claim 1 <= result.whole <= max_teeth * max_teeth
+  claim 1
+    <= result.part
+    <= min((max_ratio + 1) * max_teeth * max_teeth, 2 * max_ratio * result.whole)
+
   @train?.counted_turns(@ratio) else Turns { part: @ratio, whole: 1 }
 }
 
 // The cuts' true places are `part / whole` ticks apart.
 data Spacing { part: SpacingPart, whole: SpacingWhole }
+  where part <= whole * (max_ratio * max_holes * max_holes)
 
 // These follow from the limits on a job and a head. They spare each cut a check for overflow.
 const max_whole = i128(finest_division) * max_teeth * max_teeth
@@ -31,6 +38,10 @@ type SpacingPart = i128 where 0 <= it <= max_whole * (max_ratio + 1) * max_holes
 type SpacingWhole = i128 where 1 <= it <= max_whole
 
 fn Plan.spacing(self) -> Spacing {
+  claim never panics
+  claim result.part == @parts_apart() and result.whole == @tick_parts()
+
+  proof spacing_fits(self)
   turns = @turns()
   Spacing {
     part: i128(@job.part) * turns.part * @setup.ticks_per_turn,
@@ -47,12 +58,20 @@ pub fn Plan.is_exact(self) -> Bool {
 // The tick that's nearest a cut's true place. It's measured from the first cut and not from the one
 // before, so no cut inherits another's error.
 fn Spacing.stop(self, cut: Cut) -> Int {
+  claim never panics
+  claim result == rounded(@part, @whole, cut)
+
   // With four large gears, twice the product wouldn't fit an i128.
   Int((@part * cut + @whole / 2) / @whole)
 }
 
 // The ticks by which a cut is past its true place, times `whole`.
-fn Spacing.miss(self, cut: Cut) -> i128 { i128(@stop(cut)) * @whole - @part * cut }
+fn Spacing.miss(self, cut: Cut) -> i128 {
+  claim never panics
+  claim result == rounded(@part, @whole, cut) * @whole - @part * cut
+
+  i128(@stop(cut)) * @whole - @part * cut
+}
 
 fn Plan.miss_as_angle(self, miss: i128) -> Angle {
   Angle { part: miss, whole: i128(@job.whole) * @turns().part * @setup.ticks_per_turn }
@@ -75,8 +94,13 @@ pub fn Plan.worst_error(self) -> Angle {
   claim @is_worst_gap(result.part, @job.cuts)
 
   spacing = @spacing()
+  prove @tick_gap(0, @nearest_tick(0)) == 0
   var worst: i128 = 0
-  for cut in 1..@job.cuts { worst = max(worst, spacing.miss(cut).abs()) }
+  for cut in 1..@job.cuts {
+    invariant @is_worst_gap(worst, cut)
+
+    worst = max(worst, spacing.miss(cut).abs())
+  }
 
   @miss_as_angle(worst)
 }
@@ -105,6 +129,7 @@ pub fn Plan.merges_cuts(self) -> Bool {
 
     tick = spacing.stop(cut) % (@ratio * @setup.ticks_per_turn)
     wanted = i128(cut) * @job.part % @job.whole
+    prove tick == @made_at(cut) and wanted == @meant_for(cut)
     if wanted_at.get_or_insert(tick, wanted) != wanted { return true }
   }
 
@@ -219,9 +244,7 @@ spec fn Plan.is_worst_gap(self, worst: Int, cuts: Int) -> Bool {
 }
 
 // Whether the cuts are a whole number of ticks apart.
-pub spec fn Plan.has_whole_ticks(self) -> Bool {
-  @job.part * @turns().part * @setup.ticks_per_turn % @tick_parts() == 0
-}
+pub spec fn Plan.has_whole_ticks(self) -> Bool { @parts_apart() % @tick_parts() == 0 }
 
 // The worst error is the largest of the cuts' errors.
 pub proof fn worst_error_is_the_largest(plan: Plan) {
@@ -244,11 +267,7 @@ pub proof fn exact_has_no_error(plan: Plan) {
   prove every cut in 0..plan.job.cuts {
     if plan.has_whole_ticks() { plan.tick_gap(cut, plan.nearest_tick(cut)) == 0 }
   } by {
-    no_tick_is_nearer(
-      plan,
-      cut,
-      plan.job.part * plan.turns().part * plan.setup.ticks_per_turn / plan.tick_parts() * cut,
-    )
+    whole_ticks_never_miss(plan, cut)
   }
 }
 
@@ -268,5 +287,10 @@ pub proof fn exact_holes_are_found(plan: Plan, crank: Int, plate: Int) {
     plan.has_whole_ticks()
   }
 
-  gaps_agree(plan, 1, crank, plate)
+  if plan.setup.adds_up(crank, plate, plan.job.part * plan.turns().part, plan.tick_parts()) {
+    offsets_agree(plan, 1, crank, plate)
+    prove plan.offset(1, crank, plate) == 0
+    prove plan.tick_offset(1, plan.setup.ticks_in(crank, plate)) == 0
+    division_is_unique(plan.parts_apart(), plan.tick_parts(), plan.setup.ticks_in(crank, plate), 0)
+  }
 }
