@@ -28,3 +28,7 @@ pub data Head {
 } where plates.size > 0
 
 pub fn Head.with_gear(self, gear: Gear) -> Head { Head { ..self, gears: @gears + [gear] } }
+
+pub spec fn Head.has_ring(self, ring: Ring) -> Bool {
+  any plate in @plates { plate.rings.has(ring) }
+}

@@ -1,5 +1,5 @@
 // Chooses the rings for a job, and whether to use gears.
-import ./gearing { best_gearing }
+import ./gearing { Gearing, best_gearing, preference_is_total }
 import ./head { Head, Ring, Slack }
 import ./job { Job }
 import ./plan { Plan, exact_has_no_error, exact_holes_are_found, same_rings_same_error }
@@ -21,9 +21,22 @@ pub fn solve(head: Head, job: Job) -> Plan {
     }
   }
 
-  // If one ring will do, the answer is exact on one ring.
+  // If one ring will do, the answer is exact on one ring, with no gears.
   claim every plate in head.plates, ring in plate.rings {
-    if can_be_exact(head, job, ring, 1) { result.is_exact() and result.setup.plate_ring is none }
+    if can_be_exact(head, job, ring, 1) {
+      result.is_exact() and result.setup.plate_ring is none and result.train is none
+    }
+  }
+
+  // If any allowed train is exact, the answer is exact on one ring.
+  claim every gearing: Gearing {
+    if gearing.works(head, job) { result.is_exact() and result.setup.plate_ring is none }
+  }
+
+  // Any gears are the best of those trains, so they're owned, and each is used once.
+  claim if result.train is some(train) {
+    best_gearing(head, job) == Gearing { train, ring: result.setup.crank_ring }
+      and train.is_owned(head.gears)
   }
 
   // No other choice of rings is closer.
@@ -58,12 +71,20 @@ pub fn solve(head: Head, job: Job) -> Plan {
 
   // Gears come after one exact ring, and before all else.
   has_exact_ring = plans.any(plan => plan.setup.plate_ring is none and plan.is_exact())
-  best = if not has_exact_ring and best_gearing(head, job) is some(found) {
-    Plan { job, ratio: head.ratio, setup: Setup(found.ring), train: found.train }
-  } else {
-    preferred(plans, head.slack)
+  if not has_exact_ring and best_gearing(head, job) is some(found) {
+    geared = Plan { job, ratio: head.ratio, setup: Setup(found.ring), train: found.train }
+    prove includes(setups, found.ring, none)
+    prove every setup: Setup {
+      other = Plan { job, ratio: head.ratio, setup }
+      geared.is_as_close_as(other) and other.is_as_close_as(geared) == other.has_whole_ticks()
+    } by {
+      exact_is_closest(geared, Plan { job, ratio: head.ratio, setup })
+    }
+
+    return geared
   }
 
+  best = preferred(plans, head.slack)
   prove every setup: Setup {
     if is_owned(setup, head) { best.is_as_close_as(Plan { job, ratio: head.ratio, setup }) }
   } by {
@@ -80,17 +101,22 @@ pub proof fn no_back_pin_only_cranks(head: Head, job: Job) {
   claim if solve(head, job) returns plan { only_cranks(steps(plan, head.slack)) }
 }
 
-// The same rings get the same plan, however the plates and their rings are listed.
+// The same rings and gears get the same plan, however they and the plates are listed.
 pub proof fn listing_order_is_ignored(head: Head, other: Head, job: Job) {
   require head.ratio == other.ratio and head.slack == other.slack
   require head.has_back_pin == other.has_back_pin
   require has_plates_of(head, other) and has_plates_of(other, head)
+  require is_permutation(head.gears, other.gears)
   claim if solve(head, job) returns plan {
     if solve(other, job) returns again { plan == again }
   }
 
   if solve(head, job) returns plan {
     if solve(other, job) returns again {
+      same_choice_of_gears(head, other, job, plan, again)
+      same_choice_of_gears(other, head, job, again, plan)
+      if plan.train is not none { return }
+
       prove is_owned(plan.setup, other) and is_owned(again.setup, head)
       prove includes(owned_setups(other), plan.setup.crank_ring, plan.setup.plate_ring)
       prove includes(owned_setups(head), again.setup.crank_ring, again.setup.plate_ring)

@@ -1,6 +1,6 @@
 // Change gears from the spindle to the plate, which turn the plate while the machinist cranks. This
 // is differential indexing.
-import ./head { Gear, Ratio, Ring }
+import ./head { Gear, Ratio, Ring, max_teeth }
 import ./job { Job }
 
 // The way that the idlers make the plate turn.
@@ -43,8 +43,29 @@ pub fn Train.is_exact(self, job: Job, ratio: Ratio, ring: Ring) -> Bool {
 
 // Whether there's a gear of its own for each place in the train.
 pub fn Train.is_made_from(self, gears: [Gear]) -> Bool {
+  claim result == @is_owned(gears)
+
   needed = @gears()
+  prove every size in needed { needed.count_of(size) == @places_for(size) }
+  prove every size in needed {
+    if @is_owned(gears) { @places_for(size) <= gears.count_of(size) }
+  }
+
   needed.all(size => needed.count(gear => gear == size) <= gears.count(gear => gear == size))
+}
+
+pub spec fn Train.is_owned(self, gears: [Gear]) -> Bool {
+  every size in 1..=max_teeth { @places_for(size) <= gears.count_of(size) }
+}
+
+pub spec fn Train.places_for(self, size: Gear) -> Int {
+  on_stud = if @stud is some(stud) {
+    Int(stud.driven == size) + Int(stud.driver == size)
+  } else {
+    0
+  }
+
+  Int(@spindle == size) + on_stud + Int(@shaft == size)
 }
 
 fn Train.gears(self) -> List<Gear> {

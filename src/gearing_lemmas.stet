@@ -1,0 +1,77 @@
+// The steps of the proofs in gearing.stet.
+part of gearing
+
+// Whether the same train is listed, on a ring that's no larger.
+spec fn covers(listed: [Gearing], other: Gearing) -> Bool {
+  any gearing in listed { gearing.train == other.train and gearing.ring <= other.ring }
+}
+
+// Whether that's so of every train that works, and has such a gear at each end.
+spec fn covers_all(
+  listed: [Gearing],
+  head: Head,
+  job: Job,
+  spindles: [Gear],
+  shafts: [Gear],
+) -> Bool {
+  every other: Gearing {
+    train = other.train
+    if other.works(head, job) and spindles.has(train.spindle) and shafts.has(train.shaft) {
+      covers(listed, other)
+    }
+  }
+}
+
+spec fn has_stud_from(stud: Stud?, sizes: [Gear]) -> Bool {
+  if stud is some(gears) { sizes.has(gears.driven) and sizes.has(gears.driver) }
+}
+
+proof fn owned_gears_are_listed(train: Train, gears: [Gear]) {
+  require train.is_owned(gears)
+  claim gears.has(train.spindle) and gears.has(train.shaft)
+  claim has_stud_from(train.stud, gears)
+
+  prove train.places_for(train.spindle) > 0 and train.places_for(train.shaft) > 0
+
+  if train.stud is some(stud) {
+    prove train.places_for(stud.driven) > 0 and train.places_for(stud.driver) > 0
+  }
+}
+
+proof fn exact_trains_have_the_factor(train: Train, job: Job, ratio: Ratio, ring: Ring) {
+  spec turns = train.counted_turns(ratio)
+  claim if train.is_allowed(ratio) and train.is_exact(job, ratio, ring) {
+    turns.part % job.least_factor(ring) == 0
+  }
+
+  if train.is_allowed(ratio) and train.is_exact(job, ratio, ring) {
+    holes = job.part * turns.part * ring / (job.whole * turns.whole)
+    division_is_unique(job.part * (ring * turns.part), job.whole, holes * turns.whole, 0)
+    prove job.comes_round(ring * turns.part)
+  }
+}
+
+pub proof fn preference_is_total(first: Gearing, second: Gearing) {
+  claim first.is_preferred_to(second) or second.is_preferred_to(first)
+  claim (first.is_preferred_to(second) and second.is_preferred_to(first)) == (first == second)
+}
+
+proof fn preference_is_transitive(first: Gearing, second: Gearing, third: Gearing) {
+  require first.is_preferred_to(second) and second.is_preferred_to(third)
+  claim first.is_preferred_to(third)
+
+  turns_are_ordered(
+    first.train.plate_turns(),
+    second.train.plate_turns(),
+    third.train.plate_turns(),
+  )
+}
+
+proof fn turns_are_ordered(a: Turns, b: Turns, c: Turns) {
+  require a.whole > 0 and b.whole > 0 and c.whole > 0
+  claim if a.part * b.whole <= b.part * a.whole and b.part * c.whole <= c.part * b.whole {
+    a.part * c.whole <= c.part * a.whole
+      and (a.part * c.whole == c.part * a.whole)
+        == (a.part * b.whole == b.part * a.whole and b.part * c.whole == c.part * b.whole)
+  }
+}
