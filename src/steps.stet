@@ -1,9 +1,10 @@
 // The checklist as numbers. checklist.stet puts each step into words.
 import ./angle { Angle }
-import ./head { Ring, Slack }
+import ./head { Ratio, Ring, Slack }
 import ./motion { Motion, motions }
 import ./plan { Plan, crank_total, plate_total }
 import ./setup { Move, Setup }
+import ./train { Train }
 
 part steps_lemmas
 
@@ -79,6 +80,42 @@ pub fn steps(plan: Plan, slack: Slack) -> List<Step> {
   }
 
   steps
+}
+
+// With gears, only the crank moves, and only forward. By the gears' teeth and the way that they
+// turn the plate, every cut is then in its true place, and a full set turns the work exactly once.
+pub proof fn geared_cuts_are_true(plan: Plan, train: Train, slack: Slack) {
+  require plan.train == train
+
+  spec job = plan.job
+  spec setup = plan.setup
+  claim if steps(plan, slack) returns page {
+    only_cranks(page)
+      and (every step in page {
+        if step is :count(count) { count.crank_holes(setup) > 0 }
+      })
+      and (every at, step in page {
+        if step is :cut(index) {
+          has_turned(plan, train, page[..at], index * job.part, job.whole)
+        }
+      })
+      and if job.cuts * job.part == job.whole { has_turned(plan, train, page, 1, 1) }
+  }
+
+  prove plan.has_whole_ticks()
+  if steps(plan, slack) returns page {
+    prove plate_counted(page, setup) == 0
+    prove every at, step in page {
+      if step is :cut(index) {
+        has_turned(plan, train, page[..at], index * job.part, job.whole)
+      }
+    } by {
+      prove plate_counted(page[..at], setup) == 0
+      if step is :cut(index) {
+        counted_turns_agree(plan, train, index, crank_counted(page[..at], setup))
+      }
+    }
+  }
 }
 
 // The hole that each pin is in. Holes are numbered as the pin meets them on a forward motion.
@@ -168,6 +205,11 @@ spec fn crank_counted(steps: [Step], setup: Setup) -> Int {
 
 spec fn plate_counted(steps: [Step], setup: Setup) -> Int {
   steps.sum(step => if step is :count(count) { count.plate_holes(setup) } else { 0 })
+}
+
+// Whether these steps turn the work `part / whole` of a turn, with the gears fitted.
+spec fn has_turned(plan: Plan, train: Train, steps: [Step], part: Int, whole: Int) -> Bool {
+  train.turns_work(plan.ratio, crank_counted(steps, plan.setup), plan.setup.crank_ring, part, whole)
 }
 
 spec fn motions_in(steps: [Step]) -> [Motion] {

@@ -15,6 +15,8 @@ pub data Train { spindle: Gear, stud: Stud? = none, shaft: Gear, direction: Dire
 pub data Turns { part: Int, whole: Int }
 
 pub fn Train.plate_turns(self) -> Turns {
+  claim result.part == @driver_teeth() and result.whole == @driven_teeth()
+
   match @stud {
     none => Turns { part: @spindle, whole: @shaft }
     some(stud) => Turns { part: @spindle * stud.driver, whole: stud.driven * @shaft }
@@ -32,14 +34,41 @@ pub fn Train.counted_turns(self, ratio: Ratio) -> Turns {
 
 // The plate may turn at most half as fast as the crank.
 pub fn Train.is_allowed(self, ratio: Ratio) -> Bool {
+  claim result == (2 * @driver_teeth() <= ratio * @driven_teeth())
+
   2 * @plate_turns().part <= ratio * @plate_turns().whole
 }
 
 // Whether the job's cuts are a whole number of holes apart on this ring.
 pub fn Train.is_exact(self, job: Job, ratio: Ratio, ring: Ring) -> Bool {
+  // If any holes at all turn the work by the spacing, it counts as exact.
+  claim every holes: Int {
+    if @turns_work(ratio, holes, ring, job.part, job.whole) { result }
+  }
+
   turns = @counted_turns(ratio)
   i128(job.part) * turns.part * ring % (i128(job.whole) * turns.whole) == 0
 }
+
+// Whether cranking these holes turns the work `part / whole` of a turn. The worm goes as far as the
+// crank goes on the plate, and as far again as the gears turn the plate, which may be backward.
+pub spec fn Train.turns_work(
+  self,
+  ratio: Int,
+  holes: Int,
+  ring: Int,
+  part: Int,
+  whole: Int,
+) -> Bool {
+  // These are turns, times `ring * whole * @driven_teeth()`.
+  worm = ratio * part * ring * @driven_teeth()
+  crank = holes * whole * @driven_teeth()
+  plate = @driver_teeth() * part * ring
+  worm == if @direction is :with_crank { crank + plate } else { crank - plate }
+}
+
+spec fn Train.driver_teeth(self) -> Int { @spindle * (@stud?.driver else 1) }
+spec fn Train.driven_teeth(self) -> Int { (@stud?.driven else 1) * @shaft }
 
 // Whether there's a gear of its own for each place in the train.
 pub fn Train.is_made_from(self, gears: [Gear]) -> Bool {
