@@ -79,15 +79,45 @@ pub spec fn Gearing.is_preferred_to(self, other: Gearing) -> Bool {
 
 // The smallest new gear that makes an exact train, for a job that has none now.
 pub fn gear_worth_getting(head: Head, job: Job) -> Gear? {
+  claim if result is some(gear) {
+    20 <= gear <= 127 and can_be_geared(head.with_gear(gear), job)
+  }
+
+  // No gear that would help is passed over.
+  claim every gear in 20..=127 {
+    if can_be_geared(head.with_gear(gear), job) and not can_be_geared(head, job) {
+      result is some(smallest) and smallest <= gear
+    }
+  }
+
   for gear in smallest_new_gear..=largest_new_gear {
+    invariant every smaller in 20..gear {
+      if can_be_geared(head.with_gear(smaller), job) { can_be_geared(head, job) }
+    }
+
     if is_in_exact_train(gear, head.with_gear(gear), job) { return gear }
+    prove every other: Gearing {
+      if other.works(head.with_gear(gear), job) { other.works(head, job) }
+    }
   }
 
   none
 }
 
+pub spec fn can_be_geared(head: Head, job: Job) -> Bool {
+  any gearing: Gearing { gearing.works(head, job) }
+}
+
 // A gear on the stud can change places with the spindle's or the shaft's, so only those are tried.
 fn is_in_exact_train(gear: Gear, head: Head, job: Job) -> Bool {
+  claim if result { can_be_geared(head, job) }
+  claim every other: Gearing {
+    if other.works(head, job) and other.train.places_for(gear) > 0 { result }
+  } by {
+    ends_can_be_swapped(other, head, job)
+    owned_gears_are_listed(other.train, head.gears)
+  }
+
   sizes = gear_sizes(head)
   on_spindle = exact_gearings(head, job, spindles: [gear], shafts: sizes)
   on_shaft = exact_gearings(head, job, spindles: sizes, shafts: [gear])

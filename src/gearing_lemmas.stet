@@ -75,3 +75,14 @@ proof fn turns_are_ordered(a: Turns, b: Turns, c: Turns) {
         == (a.part * b.whole == b.part * a.whole and b.part * c.whole == c.part * b.whole)
   }
 }
+
+proof fn ends_can_be_swapped(gearing: Gearing, head: Head, job: Job) {
+  require gearing.works(head, job)
+
+  spec train = gearing.train
+  claim if train.stud is some(inner) {
+    stud = Stud { driven: train.shaft, driver: train.spindle }
+    swapped = Train { ..train, spindle: inner.driver, stud, shaft: inner.driven }
+    Gearing { ..gearing, train: swapped }.works(head, job)
+  }
+}

@@ -1,5 +1,5 @@
 // Chooses the rings for a job, and whether to use gears.
-import ./gearing { Gearing, best_gearing, preference_is_total }
+import ./gearing { Gearing, best_gearing, gear_worth_getting, preference_is_total }
 import ./head { Head, Ring, Slack }
 import ./job { Job }
 import ./plan { Plan, exact_has_no_error, exact_holes_are_found, same_rings_same_error }
@@ -99,6 +99,13 @@ pub fn solve(head: Head, job: Job) -> Plan {
 pub proof fn no_back_pin_only_cranks(head: Head, job: Job) {
   require not head.has_back_pin
   claim if solve(head, job) returns plan { only_cranks(steps(plan, head.slack)) }
+}
+
+// Once the gear worth getting is listed, the job is exact.
+pub proof fn new_gear_makes_it_exact(head: Head, job: Job) {
+  claim if gear_worth_getting(head, job) returns some(gear) {
+    if solve(head.with_gear(gear), job) returns plan { plan.is_exact() }
+  }
 }
 
 // The same rings and gears get the same plan, however they and the plates are listed.
