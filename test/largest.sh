@@ -22,3 +22,12 @@ test "$(grep -c 'back pin' out)" = 0
 # On the finest head, every error is already under 0.1".
 "$PROGRAM" -r 9997,9999 --ratio 10000 --largest-ring 10000 100x359d59m59.123456789011s > out
 grep -q 'No new ring of up to 10000 holes gets noticeably closer.' out
+
+# Four large gears on the finest head, with a million cuts that are nearly a turn apart.
+"$PROGRAM" -r 10000 --ratio 10000 --gears 910,980,1000,1000 1000000x355d33m20s > out
+grep -q '^Gears: 910 on the spindle drives 1000 on the stud, and 980 on the stud drives 1000' out
+test "$(grep -c 'Crank forward 9,877 turns + 4,240 holes' out)" = 999999
+
+# With 30 gears and no exact train, every train is tried with every new gear.
+"$PROGRAM" -r 37,39,41,43,47,49 --gears "$(seq -s , 971 1000)" 12.3456789d > out
+grep -q 'No new gear of 20 to 127 teeth would be exact.' out
