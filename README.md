@@ -1,10 +1,10 @@
 # crank
 
 Finds the crank turns and hole counts that divide a circle on a dividing head, and prints a
-checklist for every cut. It uses one ring if that's exact, and otherwise two rings of the same plate
-(compound indexing). If nothing is exact, it gives the closest approximation, each cut's error, and
-a ring worth making. A ring is only suggested if it's exact, or if its worst error prints smaller
-than the one that you have.
+checklist for every cut. It uses one ring if that's exact, then one ring with your change gears
+(differential indexing), and otherwise two rings of the same plate (compound indexing). If nothing
+is exact, it gives the closest approximation, each cut's error, and a ring worth making. A ring is
+only suggested if it's exact, or if its worst error prints smaller than the one that you have.
 
 ## Running it
 
@@ -37,6 +37,26 @@ These rings can't make 127 divisions exactly:
     The moves differ, so that errors don't build up. Read each one.
     Ring worth making: 127 holes. It would be exact.
 
+Change gears can, by turning the plate while you crank:
+
+    $ tmp/crank -r 15,16,17,18,19,20 --gears 24,24,28,32,40,44,48,56,64,72,86,100 127 | head
+    127 divisions on a 40:1 head
+    Exact, with the crank pin in the 15-hole ring and change gears.
+    Gears: 56 on the spindle drives 24 on the plate's shaft.
+
+        [ ] Unlock the plate. Fit the gears, with idlers so that the plate turns against the crank.
+        [ ] Crank forward until the work and the plate both turn, to take up the slack.
+        [ ] Go on to a hole of the 15-hole ring, and seat the crank pin. Mark that hole 0.
+    [ ] Cut 1 at 0°00'00.0"
+        [ ] Crank forward 5 holes, to hole 5
+    [ ] Cut 2 at 2°50'04.7"
+
+A train is two or four of your gears. Don't list your idlers. Count the turns and holes on the
+plate as it moves. If the job is still approximate, the page names the smallest gear of 20 to 127
+teeth that would make it exact, or says that none would.
+
+**Leave `--gears` off for a tilted head or a helix,** where the spindle can't be geared to the plate.
+
 | Job | Meaning |
 |-|-|
 | `57` | a full circle of 57 divisions |
@@ -46,7 +66,8 @@ These rings can't make 127 divisions exactly:
 | Option | Meaning |
 |-|-|
 | `-r 15,16,17` | the rings of one plate |
-| `--no-back-pin` | your head has no back pin. The plate stays locked, each job uses one ring, and the ring worth making works alone |
+| `--gears 24,24,28` | the teeth of each change gear, from 1 to 1000. A number listed twice is two gears. Repeat it to add more, up to 30 in all |
+| `--no-back-pin` | your head has no back pin. The plate stays locked unless gears turn it, each job uses one ring, and the ring worth making works alone |
 | `--ratio 90` | turns of the crank for one turn of the work (40 by default) |
 | `--slack 45` | how far a backward move overshoots, in degrees of the crank (90). It has to be at least your worm's backlash |
 | `--largest-ring 100` | the most holes that you could drill in a new ring (200) |
@@ -55,17 +76,30 @@ It exits with 0 for an exact or an approximate answer, and with 2 for a bad argu
 
 ## What's proved
 
-These hold for every answer that it works out, from the rings and the job as it has read them.
+These hold for every answer that it works out, from the rings, gears and job as it has read them.
 With `--no-back-pin`, only single rings count, whether they're yours or new.
 
 The choice of rings:
 
-- If your rings can make the spacing exactly, the answer is exact. If one ring can, it uses one.
+- If your rings can make the spacing exactly, the answer is exact. If one ring can, it uses one,
+  and no gears.
 - It only uses rings that you own, and two rings only if they differ and are on the same plate.
   With `--no-back-pin`, it uses one, and every count on the checklist is the crank's.
 - No other choice of your rings has a smaller worst error. If one ring is as close as two, it uses
   one.
-- The order in which you list the rings and plates doesn't change the choice, or the moves.
+- The order in which you list the rings, plates and gears doesn't change the choice, or the moves.
+
+The gears:
+
+- It only uses gears that you own, each once, in a train that turns the plate at most half the ratio.
+- If any such train is exact on a ring of yours, you never get two rings or an approximation.
+- It uses the best exact train: two gears before four, then the one that turns the plate least, then
+  with the crank before against it, then the smallest ring, then the smallest gears.
+- Going by the gears' teeth and the way that they turn the plate, the counts put every cut in its
+  true place, and a full set turns the work exactly once. Every count is the crank's, and is forward.
+- The gear worth getting is the smallest of 20 to 127 teeth that makes an exact train, and one is
+  found if there is one. With it added to your gears, the job is exact. If you've listed 30 already,
+  the command line won't take another, so it has to replace one that its train doesn't use.
 
 The numbers on the checklist, for someone who counts off its turns and holes from the top:
 
@@ -81,7 +115,7 @@ The numbers on the checklist, for someone who counts off its turns and holes fro
   forward by the slack, rounded up to a whole hole.
 - A locked plate never moves. Slack aside, no move takes the plate a whole turn either way.
 
-The ring worth making:
+The ring worth making, which is worked out without gears:
 
 - It's no larger than you can drill, and any ring that it's paired with is one that you own. With
   `--no-back-pin`, it works alone.
@@ -105,13 +139,14 @@ these are only tested:
 - The words of every line, with the right numbers in them, and writing angles as degrees, minutes
   and seconds. That includes the summary above the checklist, its warnings and the preparation.
   Whether two cuts fall in the same place is proved, but not that the warning is then printed.
-  That no line speaks of a back pin with `--no-back-pin` is only tested too.
+  That no line speaks of a back pin with `--no-back-pin` is only tested too. So are naming each gear
+  in its place, saying which way the plate turns, and printing the gear advice when it's due.
 - Which choice of rings counts as the easiest when several are equally close, and which new ring is
   suggested when several are equally close but not exact, or have more than one possible partner.
 
 For those, a model machinist (src/machinist.tests) types a command, follows the printed page on a
-head with backlash, and compares it with a search of every hole. Its rings have up to 49 holes, and
-a new one up to 200.
+head with backlash, and compares it with a search of every hole and of every train
+(src/fitter.tests). Its rings have up to 49 holes, and a new one up to 200. It has up to 12 gears.
 
 It isn't proved that it always gives an answer. Overflow is checked at run time, and test/largest.sh
 runs the largest numbers that are accepted.
