@@ -112,7 +112,11 @@ fn best_new_ring(head: Head, current: Plan, largest: Ring) -> Plan? {
 }
 
 // The same job on other rings. Rings are judged without gears.
-fn on_rings(plan: Plan, setup: Setup) -> Plan { Plan { job: plan.job, ratio: plan.ratio, setup } }
+fn on_rings(plan: Plan, setup: Setup) -> Plan {
+  claim result == Plan { ..plan, setup, train: none }
+
+  Plan { job: plan.job, ratio: plan.ratio, setup }
+}
 
 // Once the ring is made, on any plate that has its partner, the job comes out as well as promised.
 pub proof fn promise_is_kept(better: Plan, later: Head) {

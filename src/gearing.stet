@@ -1,7 +1,7 @@
 // Chooses the change gears for a job, and finds one worth getting if those that are owned won't do.
 import ./head { Gear, Head, Ratio, Ring }
 import ./job { Job }
-import ./train { Direction, Stud, Train, Turns }
+import ./train { Stud, Train, Turns }
 
 part gearing_lemmas
 
