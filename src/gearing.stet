@@ -1,7 +1,7 @@
 // Chooses the change gears for a job, and finds one worth getting if those that are owned won't do.
 import ./head { Gear, Head, Ratio, Ring }
 import ./job { Job }
-import ./train { Stud, Train, Turns }
+import ./train { Stud, Train }
 
 part gearing_lemmas
 
@@ -32,10 +32,8 @@ pub fn best_gearing(head: Head, job: Job) -> Gearing? {
   exact = exact_gearings(head, job, spindles: sizes, shafts: sizes)
   var best: Gearing? = none
   for at, gearing in exact {
-    invariant if best is some(kept) { exact.has(kept) }
     invariant every other in exact[..at] { best is some(kept) and kept.is_preferred_to(other) }
 
-    proof preference_is_total(gearing, best else gearing)
     prove every other in exact[..at] {
       if gearing.is_preferred_to(best else gearing) { gearing.is_preferred_to(other) }
     } by {
@@ -161,11 +159,8 @@ fn exact_gearings(head: Head, job: Job, spindles: [Gear], shafts: [Gear]) -> Lis
   finder = RingFinder(head, job)
   sizes = gear_sizes(head)
   var found = List<Gearing>()
-  for done, spindle in spindles {
-    invariant covers_all(found, head, job, spindles[..done], shafts)
-
+  for spindle in spindles {
     for at, shaft in shafts {
-      invariant covers_all(found, head, job, spindles[..done], shafts)
       invariant covers_all(found, head, job, [spindle], shafts[..at])
 
       trains = trains_between(spindle, shaft, sizes)

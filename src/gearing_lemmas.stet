@@ -30,12 +30,6 @@ proof fn owned_gears_are_listed(train: Train, gears: [Gear]) {
   require train.is_owned(gears)
   claim gears.has(train.spindle) and gears.has(train.shaft)
   claim has_stud_from(train.stud, gears)
-
-  prove train.places_for(train.spindle) > 0 and train.places_for(train.shaft) > 0
-
-  if train.stud is some(stud) {
-    prove train.places_for(stud.driven) > 0 and train.places_for(stud.driver) > 0
-  }
 }
 
 proof fn exact_trains_have_the_factor(train: Train, job: Job, ratio: Ratio, ring: Ring) {
@@ -59,21 +53,6 @@ pub proof fn preference_is_total(first: Gearing, second: Gearing) {
 proof fn preference_is_transitive(first: Gearing, second: Gearing, third: Gearing) {
   require first.is_preferred_to(second) and second.is_preferred_to(third)
   claim first.is_preferred_to(third)
-
-  turns_are_ordered(
-    first.train.plate_turns(),
-    second.train.plate_turns(),
-    third.train.plate_turns(),
-  )
-}
-
-proof fn turns_are_ordered(a: Turns, b: Turns, c: Turns) {
-  require a.whole > 0 and b.whole > 0 and c.whole > 0
-  claim if a.part * b.whole <= b.part * a.whole and b.part * c.whole <= c.part * b.whole {
-    a.part * c.whole <= c.part * a.whole
-      and (a.part * c.whole == c.part * a.whole)
-        == (a.part * b.whole == b.part * a.whole and b.part * c.whole == c.part * b.whole)
-  }
 }
 
 proof fn ends_can_be_swapped(gearing: Gearing, head: Head, job: Job) {

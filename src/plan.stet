@@ -96,11 +96,7 @@ pub fn Plan.worst_error(self) -> Angle {
   spacing = @spacing()
   prove @tick_gap(0, @nearest_tick(0)) == 0
   var worst: i128 = 0
-  for cut in 1..@job.cuts {
-    invariant @is_worst_gap(worst, cut)
-
-    worst = max(worst, spacing.miss(cut).abs())
-  }
+  for cut in 1..@job.cuts { worst = max(worst, spacing.miss(cut).abs()) }
 
   @miss_as_angle(worst)
 }
@@ -288,9 +284,6 @@ pub proof fn exact_holes_are_found(plan: Plan, crank: Int, plate: Int) {
   }
 
   if plan.setup.adds_up(crank, plate, plan.job.part * plan.turns().part, plan.tick_parts()) {
-    offsets_agree(plan, 1, crank, plate)
-    prove plan.offset(1, crank, plate) == 0
     prove plan.tick_offset(1, plan.setup.ticks_in(crank, plate)) == 0
-    division_is_unique(plan.parts_apart(), plan.tick_parts(), plan.setup.ticks_in(crank, plate), 0)
   }
 }

@@ -36,8 +36,6 @@ proof fn spacing_fits(plan: Plan) {
   ticks = plan.turns().part * plan.setup.ticks_per_turn
   prove plan.train is none or plan.setup.ticks_per_turn <= max_holes
   prove ticks <= (max_ratio + 1) * max_teeth * max_teeth * max_holes
-  prove ticks <= plan.turns().whole * (max_ratio * max_holes * max_holes)
-  prove plan.parts_apart() <= plan.job.whole * ticks
 }
 
 proof fn offsets_agree(plan: Plan, cut: Int, crank: Int, plate: Int) {

@@ -73,7 +73,6 @@ pub fn solve(head: Head, job: Job) -> Plan {
   has_exact_ring = plans.any(plan => plan.setup.plate_ring is none and plan.is_exact())
   if not has_exact_ring and best_gearing(head, job) is some(found) {
     geared = Plan { job, ratio: head.ratio, setup: Setup(found.ring), train: found.train }
-    prove includes(setups, found.ring, none)
     prove every setup: Setup {
       other = Plan { job, ratio: head.ratio, setup }
       geared.is_as_close_as(other) and other.is_as_close_as(geared) == other.has_whole_ticks()

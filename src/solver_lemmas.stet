@@ -64,7 +64,6 @@ proof fn same_choice_of_gears(head: Head, other: Head, job: Job, plan: Plan, aga
   ring = again.setup.crank_ring
   prove head.has_ring(ring)
   if again.train is none { one_ring_is_exact(head, again) }
-  prove again.train is not none
   theirs = Gearing { train: again.train else train, ring }
   prove theirs.works(head, job)
   preference_is_total(ours, theirs)
@@ -76,7 +75,6 @@ proof fn one_ring_is_exact(head: Head, plan: Plan) {
   claim can_be_exact(head, plan.job, plan.setup.crank_ring, 1)
 
   ring = plan.setup.crank_ring
-  prove plan.setup.ticks_per_turn == ring
   holes = plan.job.part * plan.ratio * ring / plan.job.whole
   holes_are_exact(head, plan.job, ring, holes, 0)
 }

@@ -1,6 +1,6 @@
 // The checklist as numbers. checklist.stet puts each step into words.
 import ./angle { Angle }
-import ./head { Ratio, Ring, Slack }
+import ./head { Ring, Slack }
 import ./motion { Motion, motions }
 import ./plan { Plan, crank_total, plate_total }
 import ./setup { Move, Setup }

@@ -43,25 +43,4 @@ proof fn counted_turns_agree(plan: Plan, train: Train, cut: Int, holes: Int) {
   prove plan.turns() == turns and plan.setup.plate_stops() == 1
   prove holes * plan.job.whole * turns.whole
     == cut * plan.job.part * turns.part * plan.setup.crank_ring
-  counted_turns_turn_work(
-    train,
-    plan.ratio,
-    holes,
-    plan.setup.crank_ring,
-    cut * plan.job.part,
-    plan.job.whole,
-  )
-}
-
-proof fn counted_turns_turn_work(
-  train: Train,
-  ratio: Ratio,
-  holes: Int,
-  ring: Int,
-  part: Int,
-  whole: Int,
-) {
-  require holes * whole * train.counted_turns(ratio).whole
-    == part * train.counted_turns(ratio).part * ring
-  claim train.turns_work(ratio, holes, ring, part, whole)
 }
