@@ -19,6 +19,7 @@ pub data Plan { job: Job, ratio: Ratio, setup: Setup, train: Train? = none }
 // The turns of the crank that turn the work once, as they're counted on the plate.
 pub fn Plan.turns(self) -> Turns {
   claim never panics
+  claim if @train is none { result.part == @ratio and result.whole == 1 }
   claim 1 <= result.whole <= max_teeth * max_teeth
   claim 1
     <= result.part
