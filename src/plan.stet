@@ -285,6 +285,8 @@ pub proof fn exact_holes_are_found(plan: Plan, crank: Int, plate: Int) {
   }
 
   if plan.setup.adds_up(crank, plate, plan.job.part * plan.turns().part, plan.tick_parts()) {
+    // These holes end in the true place, so the tick that they come to does too.
+    offsets_agree(plan, 1, crank, plate)
     prove plan.tick_offset(1, plan.setup.ticks_in(crank, plate)) == 0
   }
 }
