@@ -1,9 +1,10 @@
 # Notes
 
 ## Open questions
-- With 30 gears listed, the gear worth getting would be a 31st, which is a bad argument. It's still
-  suggested, and has to be listed in place of a gear that its train doesn't use. The page doesn't say
-  which those are. Should it, or should a 31st be accepted?
+- `--short` says to repeat the counts that led to cut 2, but on most approximate jobs the moves
+  differ. With `-r 20 7`, repeating them would put cut 6 out by 38'34.3" where the page promises
+  11'34.3", and the circle wouldn't close. Rules 2 and 3 forbid that, so such a job prints in full
+  even with `--short`. Is that what's wanted, or should it have some other short form?
 
 ## Rules that must always hold
 1. If my head can do the job exactly with my rings and gears, I'm never given an approximation. If
@@ -23,6 +24,8 @@
 10. Following a geared page puts every cut in its true place, with no backward move.
 11. I'm only told to fit gears that I own, each once.
 12. Once I list the gear worth getting, the job is exact.
+13. `--short` doesn't change the rings, the gears, the advice or the preparation.
+14. Without `--short`, every cut and every move is printed.
 
 ## Other rules
 - A back pin reaches any ring.
@@ -48,6 +51,10 @@
 - The first cut is the datum. A later cut that's halfway between two stops goes to the later one.
 - A full circle ends with a move back to cut 1, as a check on the counting. Cuts that come to exactly
   one turn, such as `12x30deg`, are a full circle too.
+- With `--short`, one line stands for the cuts from 3 to the last but one, and the moves that lead
+  to them. Its numbers have no commas. A job prints in full if it has four cuts or fewer, or if any
+  of those moves differs from the move to cut 2. The moves to the last cut and to the check are
+  always printed, so they may differ. Each job on the command line is judged by itself.
 - Cuts may go on past one turn. Their angles are printed without the whole turns.
 - If the rings are so coarse that two cuts meant for different places fall in the same one, on any
   turn, the checklist comes with a warning. Cuts that are meant to repeat, as in `24x12`, get none.
