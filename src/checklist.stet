@@ -2,7 +2,7 @@
 import ./angle { Angle }
 import ./head { Slack }
 import ./plan { Plan }
-import ./steps { Count, Step, steps }
+import ./steps { Count, Step, short_steps, steps }
 
 pub fn lines(plan: Plan, slack: Slack) -> List<Text> {
   // After the preparation, there's a line for each step, in order.
@@ -12,6 +12,15 @@ pub fn lines(plan: Plan, slack: Slack) -> List<Text> {
   var page = preparation(plan).map(action => indented(action))
   for step in steps(plan, slack) { page.push(describe_step(step, plan)) }
   page
+}
+
+// The same, with one line in place of the cuts in the middle, if they can be left out.
+pub fn short_lines(plan: Plan, slack: Slack) -> List<Text> {
+  short = short_steps(plan, slack) else return lines(plan, slack)
+  preparation(plan).map(action => indented(action))
+    + short.start.map(step => describe_step(step, plan))
+    + [describe_repeats(plan)]
+    + short.end.map(step => describe_step(step, plan))
 }
 
 fn preparation(plan: Plan) -> List<Text> {
@@ -45,6 +54,10 @@ fn describe_step(step: Step, plan: Plan) -> Text {
     :cut(index) => describe_cut(index, plan)
     :check => "[ ] Check: the work has made exactly one turn, so cut 1 should line up again"
   }
+}
+
+fn describe_repeats(plan: Plan) -> Text {
+  "[ ] Cuts 3 to {plan.job.cuts - 1}: before each one, repeat the counts that led to cut 2"
 }
 
 fn indented(action: Str) -> Text { "    [ ] {action}" }

@@ -17,6 +17,7 @@ data Options {
   slack: Slack = 90,  // how far a backward move overshoots, in degrees of the crank
   largest_ring: Ring = 200,  // the most holes that you could drill in a new ring
   no_back_pin: Bool,  // your head has no back pin, so only use or suggest a ring that works alone
+  short: Bool,  // print one line for cuts 3 to the last but one, if they repeat the move to cut 2
 }
 
 Options is cli.Cli {
@@ -50,7 +51,13 @@ fn run(options: Options) {
 
   for at, job in parse_each(options.jobs, notation.parse_job) {
     if at > 0 { Console.print("") }
-    for line in report.lines(head, job, options.largest_ring) { Console.print(line) }
+    page = if options.short {
+      report.short_lines(head, job, options.largest_ring)
+    } else {
+      report.lines(head, job, options.largest_ring)
+    }
+
+    for line in page { Console.print(line) }
   }
 }
 

@@ -15,6 +15,16 @@ pub fn lines(head: Head, job: Job, largest_ring: Ring) -> List<Text> {
   claim result.ends_with(checklist.lines(solver.solve(head, job), head.slack))
 
   plan = solver.solve(head, job)
+  describe_method(head, plan, largest_ring) + checklist.lines(plan, head.slack)
+}
+
+pub fn short_lines(head: Head, job: Job, largest_ring: Ring) -> List<Text> {
+  plan = solver.solve(head, job)
+  describe_method(head, plan, largest_ring) + checklist.short_lines(plan, head.slack)
+}
+
+fn describe_method(head: Head, plan: Plan, largest_ring: Ring) -> List<Text> {
+  job = plan.job
   var summary: List<Text> = ["{describe_job(job)} on a {head.ratio}:1 head"]
   if plan.train is some(train) {
     summary.push("Exact, with {describe_setup(plan.setup)} and change gears.")
@@ -32,7 +42,7 @@ pub fn lines(head: Head, job: Job, largest_ring: Ring) -> List<Text> {
   }
 
   summary.push("")
-  summary + checklist.lines(plan, head.slack)
+  summary
 }
 
 fn describe_approximation(plan: Plan) -> List<Text> {

@@ -6,7 +6,7 @@ import ./plan { Plan, crank_total, plate_total }
 import ./setup { Move, Setup }
 import ./train { Train }
 
-part steps_lemmas
+part short_steps, steps_lemmas
 
 pub type Step =
   | count(Count)
