@@ -389,3 +389,33 @@ pub fn check_page(page: [Text], head: Head, job: Job, largest_ring: Ring) {
   expect (gear_advice is not none) == (error.size > 0 and not head.gears.is_empty())
   if gear_advice is some(at) { check_gear_advice(page, at, head, job) }
 }
+
+// What the hands do for a line such as "Plate forward 6 holes, to hole 21, to take up the slack".
+fn without_landing(line: Str) -> Text {
+  (motion, some(landing)) = line.cut_text(", to hole ") else return line
+  motion + (landing.cut(',').1 else "")
+}
+
+// Whoever repeats the counts has to do just what the full page says. If that works, and there are
+// more than four cuts, the page has to be short.
+pub fn check_short_page(short: [Text], full: [Text]) {
+  var cuts = List<Int>()
+  for at, line in full {
+    if line.starts_with("[ ] Cut ") { cuts.push(at) }
+  }
+
+  counts = List.filled_by(cuts.size - 1, at => {
+    full[cuts[at] + 1..cuts[at + 1]].map(line => without_landing(line))
+  })
+
+  if cuts.size <= 4 or counts[..counts.size - 1].any(each => each != counts[0]) {
+    expect short == full
+    return
+  }
+
+  at = cuts[1] + 1
+  expect short[..at] == full[..at]
+  expect short[at]
+    == "[ ] Cuts 3 to {cuts.size - 1}: before each one, repeat the counts that led to cut 2"
+  expect short[at + 1..] == full[cuts[cuts.size - 2] + 1..]
+}

@@ -110,3 +110,23 @@ test "ties between trains are settled the same way, however the gears are listed
     }
   }
 }
+
+fn check_short_page(head: Head, job: Job, largest_ring: Ring) {
+  machinist.check_short_page(short_lines(head, job, largest_ring), lines(head, job, largest_ring))
+}
+
+test "a short page for any job in any small shop" (geared: GearedShop, typed: TypedJob) {
+  job = typed.meaning() else return
+  check_short_page(geared.head(), job, geared.shop.largest_ring)
+  check_short_page(geared.shop.head(), job, geared.shop.largest_ring)
+}
+
+test "a short page, wherever the first different move comes" {
+  // These have moves of nothing, backward moves, and cuts that are halfway between two stops.
+  head = each(head_with([[4]], ratio: 1), head_with([[3, 5]], ratio: 1))
+  for cuts in 2..=9 {
+    for part in 1..112 {
+      check_short_page(head, Job { cuts, part, whole: 112 }, largest_ring: 2)
+    }
+  }
+}
