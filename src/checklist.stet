@@ -6,6 +6,7 @@ import ./steps { Count, Step, short_steps, steps }
 
 pub fn lines(plan: Plan, slack: Slack) -> List<Text> {
   // After the preparation, there's a line for each step, in order.
+  claim result.starts_with(preparation(plan).map(action => indented(action)))
   claim result.ends_with(steps(plan, slack).map(step => describe_step(step, plan)))
   claim result.size == preparation(plan).size + steps(plan, slack).size
 
@@ -16,6 +17,18 @@ pub fn lines(plan: Plan, slack: Slack) -> List<Text> {
 
 // The same, with one line in place of the cuts in the middle, if they can be left out.
 pub fn short_lines(plan: Plan, slack: Slack) -> List<Text> {
+  // After the preparation, there's a line for each step that's kept, and one between the two ends.
+  claim if short_steps(plan, slack) is some(kept) {
+    result.starts_with(
+      preparation(plan).map(action => indented(action))
+        + kept.start.map(step => describe_step(step, plan))
+    )
+      and result.ends_with(kept.end.map(step => describe_step(step, plan)))
+      and result.size == preparation(plan).size + kept.start.size + 1 + kept.end.size
+  } else {
+    result == lines(plan, slack)
+  }
+
   short = short_steps(plan, slack) else return lines(plan, slack)
   preparation(plan).map(action => indented(action))
     + short.start.map(step => describe_step(step, plan))

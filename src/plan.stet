@@ -162,6 +162,11 @@ pub fn Plan.moves(self) -> List<Move> {
     }
   }
 
+  // An exact plan makes the same move every time.
+  claim if @is_exact() {
+    every move in result { move == result[0] }
+  }
+
   // Each cut's error is how far the moves really leave it from its true place, and on which side.
   claim every cut in 0..=result.size {
     @is_off_by(@error(cut), cut, crank_total(result[..cut]), plate_total(result[..cut]))
@@ -180,7 +185,11 @@ pub fn Plan.moves(self) -> List<Move> {
   for cut in 0..@job.move_count() {
     invariant moves.size == cut
     invariant every done in 0..=cut { @ticks_after(moves[..done]) == @nearest_tick(done) }
+    invariant if @has_whole_ticks() {
+      every move in moves { move == @setup.move(spacing.stop(1)) }
+    }
 
+    proof exact_stops_are_even(self, cut)
     moves.push(@setup.move(spacing.stop(cut + 1) - spacing.stop(cut)))
   }
 

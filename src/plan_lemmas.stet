@@ -70,6 +70,17 @@ proof fn whole_ticks_never_miss(plan: Plan, cut: Int) {
   no_tick_is_nearer(plan, cut, plan.parts_apart() / plan.tick_parts() * cut)
 }
 
+proof fn exact_stops_are_even(plan: Plan, cut: Int) {
+  require cut >= 0
+  claim if plan.has_whole_ticks() {
+    plan.nearest_tick(cut + 1) - plan.nearest_tick(cut) == plan.nearest_tick(1)
+  }
+
+  whole_ticks_never_miss(plan, 1)
+  whole_ticks_never_miss(plan, cut)
+  whole_ticks_never_miss(plan, cut + 1)
+}
+
 proof fn nearest_tick_is_nearest(plan: Plan, cut: Int, crank: Int, plate: Int) {
   require cut >= 0, plan.setup.ticks_in(crank, plate) == plan.nearest_tick(cut)
   claim plan.is_nearest(cut, crank, plate)

@@ -42,6 +42,13 @@ pub fn steps(plan: Plan, slack: Slack) -> List<Step> {
     }
   }
 
+  // The counts before each cut come to the moves before it.
+  claim every at, step in result {
+    if step is :cut(index) {
+      0 <= index < plan.job.cuts and have_made(result[..at], plan.moves()[..index], setup)
+    }
+  }
+
   // Cuts that come to one turn end with the check, after exactly one turn. No others have one.
   claim every at, step in result {
     (step is :check) == (at == result.size - 1 and plan.job.cuts * plan.job.part == plan.job.whole)
@@ -263,6 +270,10 @@ spec fn takes_up_slack(steps: [Step], setup: Setup, slack: Slack) -> Bool {
 spec fn is_in_place(plan: Plan, cut: Int, error: Angle, steps: [Step]) -> Bool {
   crank = crank_counted(steps, plan.setup)
   plate = plate_counted(steps, plan.setup)
+  are_holes_in_place(plan, cut, error, crank, plate)
+}
+
+spec fn are_holes_in_place(plan: Plan, cut: Int, error: Angle, crank: Int, plate: Int) -> Bool {
   plan.is_nearest(cut, crank, plate)
     and plan.is_off_by(error, cut, crank, plate)
     and if plan.has_whole_ticks() { plan.gap(cut, crank, plate) == 0 }

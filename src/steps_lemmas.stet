@@ -44,3 +44,11 @@ proof fn counted_turns_agree(plan: Plan, train: Train, cut: Int, holes: Int) {
   prove holes * plan.job.whole * turns.whole
     == cut * plan.job.part * turns.part * plan.setup.crank_ring
 }
+
+proof fn same_moves_multiply(moves: [Move], first: Move) {
+  require every move in moves { move == first }
+  claim crank_total(moves) == moves.size * first.crank
+  claim plate_total(moves) == moves.size * first.plate
+
+  if moves.size > 0 { same_moves_multiply(moves[..moves.size - 1], first) }
+}
