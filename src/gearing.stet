@@ -34,12 +34,6 @@ pub fn best_gearing(head: Head, job: Job) -> Gearing? {
   for at, gearing in exact {
     invariant every other in exact[..at] { best is some(kept) and kept.is_preferred_to(other) }
 
-    prove every other in exact[..at] {
-      if gearing.is_preferred_to(best else gearing) { gearing.is_preferred_to(other) }
-    } by {
-      preference_is_transitive(gearing, best else gearing, other)
-    }
-
     if gearing.is_as_good_as(best else gearing) { best = gearing }
   }
 

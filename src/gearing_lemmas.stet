@@ -50,11 +50,6 @@ pub proof fn preference_is_total(first: Gearing, second: Gearing) {
   claim (first.is_preferred_to(second) and second.is_preferred_to(first)) == (first == second)
 }
 
-proof fn preference_is_transitive(first: Gearing, second: Gearing, third: Gearing) {
-  require first.is_preferred_to(second) and second.is_preferred_to(third)
-  claim first.is_preferred_to(third)
-}
-
 proof fn ends_can_be_swapped(gearing: Gearing, head: Head, job: Job) {
   require gearing.works(head, job)
 

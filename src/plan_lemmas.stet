@@ -33,9 +33,7 @@ proof fn spacing_fits(plan: Plan) {
   claim 0 <= plan.parts_apart() <= max_whole * (max_ratio + 1) * max_holes
   claim plan.parts_apart() <= plan.tick_parts() * (max_ratio * max_holes * max_holes)
 
-  ticks = plan.turns().part * plan.setup.ticks_per_turn
   prove plan.train is none or plan.setup.ticks_per_turn <= max_holes
-  prove ticks <= (max_ratio + 1) * max_teeth * max_teeth * max_holes
 }
 
 proof fn offsets_agree(plan: Plan, cut: Int, crank: Int, plate: Int) {
@@ -102,8 +100,6 @@ proof fn circle_closes(plan: Plan, crank: Int, plate: Int) {
       and plan.setup.ticks_in(crank, plate) == plan.nearest_tick(plan.job.cuts) {
     plan.setup.adds_up(crank, plate, plan.turns().part, plan.turns().whole)
   }
-
-  prove plan.train is none or plan.has_whole_ticks()
 
   whole_ticks_never_miss(plan, plan.job.cuts)
   prove if plan.job.is_full_circle() {

@@ -50,6 +50,8 @@ pub fn short_steps(plan: Plan, slack: Slack) -> ShortSteps? {
   full = steps(plan, slack)
   from = after_cut(full, 1)
   to = after_cut(full, last_but_one)
+
+  // The counts to repeat make the first move, and each cut that's left out is so many of those.
   prove have_made(full[..from], moves[..1], setup)
   prove have_made(full[..to], moves[..last_but_one], setup)
   prove crank_counted(full[..from], setup) == moves[0].crank

@@ -66,7 +66,6 @@ proof fn same_choice_of_gears(head: Head, other: Head, job: Job, plan: Plan, aga
   if again.train is none { one_ring_is_exact(head, again) }
   theirs = Gearing { train: again.train else train, ring }
   prove theirs.works(head, job)
-  preference_is_total(ours, theirs)
 }
 
 proof fn one_ring_is_exact(head: Head, plan: Plan) {
