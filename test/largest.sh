@@ -31,3 +31,11 @@ test "$(grep -c 'Crank forward 9,877 turns + 4,240 holes' out)" = 999999
 # With 30 gears and no exact train, every train is tried with every new gear.
 "$PROGRAM" -r 37,39,41,43,47,49 --gears "$(seq -s , 971 1000)" 12.3456789d > out
 grep -q 'No new gear of 20 to 127 teeth would be exact.' out
+
+# A million cuts fit on a short page, unless their moves differ.
+"$PROGRAM" -r 10000 --ratio 10000 --gears 910,980,1000,1000 --short 1000000x355d33m20s > out
+grep -q '^\[ \] Cuts 3 to 999999: ' out
+test "$(wc -l < out)" -eq 13
+
+"$PROGRAM" -r 9973 --ratio 9999 --largest-ring 3 --short 1000000 > out
+test "$(grep -c '^\[ \] Cut ' out)" = 1000000
