@@ -57,6 +57,23 @@ teeth that would make it exact, or says that none would.
 
 **Leave `--gears` off for a tilted head or a helix,** where the spindle can't be geared to the plate.
 
+For a page to pin up by the mill, add `--short`. One line then stands for the cuts from 3 to the
+last but one. The move to the last cut names its hole, so it checks your counting:
+
+    $ tmp/crank -r 15,16,17,18,19,20 --short 36 | tail -8
+    [ ] Cut 1 at 0°00'00.0"
+        [ ] Crank forward 1 turn + 2 holes, to hole 2
+    [ ] Cut 2 at 10°00'00.0"
+    [ ] Cuts 3 to 35: before each one, repeat the counts that led to cut 2
+        [ ] Crank forward 1 turn + 2 holes, to hole 16
+    [ ] Cut 36 at 350°00'00.0"
+        [ ] Crank forward 1 turn + 2 holes, to hole 0
+    [ ] Check: the work has made exactly one turn, so cut 1 should line up again
+
+A job of four cuts or fewer prints in full. **So does a job in which a move that would be left out
+differs from the move to cut 2,** since repeating that one would build up errors. That never happens
+in an exact job, but it does in most approximate ones.
+
 | Job | Meaning |
 |-|-|
 | `57` | a full circle of 57 divisions |
@@ -68,6 +85,7 @@ teeth that would make it exact, or says that none would.
 | `-r 15,16,17` | the rings of one plate |
 | `--gears 24,24,28` | the teeth of each change gear, from 1 to 1000. A number listed twice is two gears. Repeat it to add more, up to 30 in all |
 | `--no-back-pin` | your head has no back pin. The plate stays locked unless gears turn it, each job uses one ring, and the ring worth making works alone |
+| `--short` | for each job, print one line for cuts 3 to the last but one, if they repeat the move to cut 2 |
 | `--ratio 90` | turns of the crank for one turn of the work (40 by default) |
 | `--slack 45` | how far a backward move overshoots, in degrees of the crank (90). It has to be at least your worm's backlash |
 | `--largest-ring 100` | the most holes that you could drill in a new ring (200) |
@@ -101,7 +119,7 @@ The gears:
   found if there is one. With it added to your gears, the job is exact. If you've listed 30 already,
   the command line won't take another, so it has to replace one that its train doesn't use.
 
-The numbers on the checklist, for someone who counts off its turns and holes from the top:
+The numbers on the full checklist, for someone who counts off its turns and holes from the top:
 
 - Every motion is there, in order, and every cut is there once, in order. Each has its own line.
 - Each count ends in the hole that it names.
@@ -114,6 +132,18 @@ The numbers on the checklist, for someone who counts off its turns and holes fro
 - Only the plate goes backward, and only if the move can't be made forward. The very next step goes
   forward by the slack, rounded up to a whole hole.
 - A locked plate never moves. Slack aside, no move takes the plate a whole turn either way.
+
+The short page:
+
+- All that's above the checklist, and the preparation, are as on the full page.
+- It keeps the full checklist as far as cut 2, and from the move to the last cut, with one line
+  between them.
+- Repeating the counts that led to cut 2 puts each cut that's left out in the nearest holes, or in
+  its true place if the answer is exact. Those counts take up their own slack.
+- The repeats take the crank and the plate just as far as the moves that they stand for. So the
+  holes that are named afterward are right, and a full set still totals one turn.
+- A job prints in full just when it has four cuts or fewer, or a move that would be left out differs
+  from the first. An exact job of five cuts or more is always shortened.
 
 The ring worth making, which is worked out without gears:
 
@@ -141,12 +171,14 @@ these are only tested:
   Whether two cuts fall in the same place is proved, but not that the warning is then printed.
   That no line speaks of a back pin with `--no-back-pin` is only tested too. So are naming each gear
   in its place, saying which way the plate turns, and printing the gear advice when it's due.
+- That `--short` chooses the short page, and the words and numbers of its "Cuts 3 to …" line.
 - Which choice of rings counts as the easiest when several are equally close, and which new ring is
   suggested when several are equally close but not exact, or have more than one possible partner.
 
 For those, a model machinist (src/machinist.tests) types a command, follows the printed page on a
 head with backlash, and compares it with a search of every hole and of every train
 (src/fitter.tests). Its rings have up to 49 holes, and a new one up to 200. It has up to 12 gears.
+It checks a short page against the words of the full one.
 
 It isn't proved that it always gives an answer. Overflow is checked at run time, and test/largest.sh
 runs the largest numbers that are accepted.
