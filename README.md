@@ -58,7 +58,8 @@ teeth that would make it exact, or says that none would.
 **Leave `--gears` off for a tilted head or a helix,** where the spindle can't be geared to the plate.
 
 For a page to pin up by the mill, add `--short`. One line then stands for the cuts from 3 to the
-last but one. The move to the last cut names its hole, so it checks your counting:
+last but one. The move to the last cut names its hole, so it checks your counting, though it can't
+show a slip that comes to whole turns:
 
     $ tmp/crank -r 15,16,17,18,19,20 --short 36 | tail -8
     [ ] Cut 1 at 0°00'00.0"
@@ -99,8 +100,8 @@ With `--no-back-pin`, only single rings count, whether they're yours or new.
 
 The choice of rings:
 
-- If your rings can make the spacing exactly, the answer is exact. If one ring can, it uses one,
-  and no gears.
+- If one of your rings, or two on the same plate, can make the spacing exactly, the answer is exact.
+  If one ring can, it uses one, and no gears.
 - It only uses rings that you own, and two rings only if they differ and are on the same plate.
   With `--no-back-pin`, it uses one, and every count on the checklist is the crank's.
 - No other choice of your rings has a smaller worst error. If one ring is as close as two, it uses
@@ -109,10 +110,11 @@ The choice of rings:
 
 The gears:
 
-- It only uses gears that you own, each once, in a train that turns the plate at most half the ratio.
+- It only uses gears that you own, each once. For each turn of the work, they turn the plate at most
+  half the ratio, which is 20 times on a 40:1 head.
 - If any such train is exact on a ring of yours, you never get two rings or an approximation.
 - It uses the best exact train: two gears before four, then the one that turns the plate least, then
-  with the crank before against it, then the smallest ring, then the smallest gears.
+  one that turns it the same way as the crank, then the smallest ring, then the smallest gears.
 - Going by the gears' teeth and the way that they turn the plate, the counts put every cut in its
   true place, and a full set turns the work exactly once. Every count is the crank's, and is forward.
 - The gear worth getting is the smallest of 20 to 127 teeth that makes an exact train, and one is
@@ -129,9 +131,10 @@ The numbers on the full checklist, for someone who counts off its turns and hole
   error is the largest of those.
 - Cuts that come to one turn end with the check, after exactly one turn, even when they're
   approximate. No other job has the check.
-- Only the plate goes backward, and only if the move can't be made forward. The very next step goes
-  forward by the slack, rounded up to a whole hole.
-- A locked plate never moves. Slack aside, no move takes the plate a whole turn either way.
+- You never crank backward. You only move the plate back if the chosen rings can't make the
+  move forward. The very next step goes forward by `--slack`, rounded up to a whole hole.
+- You never move a locked plate. Slack aside, you never move the plate a whole turn by hand in one
+  move, though gears may turn it further.
 
 The short page:
 
@@ -145,7 +148,8 @@ The short page:
 - A job prints in full just when it has four cuts or fewer, or a move that would be left out differs
   from the first. An exact job of five cuts or more is always shortened.
 
-The ring worth making, which is worked out without gears:
+The ring worth making. Here a new ring is one of up to `--largest-ring` holes, **used without gears.**
+With your gears, a ring that it passes over may be exact, even if the page says that none gets closer.
 
 - It's no larger than you can drill, and any ring that it's paired with is one that you own. With
   `--no-back-pin`, it works alone.
@@ -153,12 +157,13 @@ The ring worth making, which is worked out without gears:
   better.
 - It's exact, or its worst error is smaller than yours when both are rounded to a tenth of a second.
   If none is suggested, no new ring is either of those.
-- It finds that no new ring gets closer, rather than noticeably closer, just when none does.
+- It finds that no new ring "gets closer" just when none lowers the worst error at all.
 - If a new ring could be exact, the suggestion is: the smallest that's exact alone, or else the
   smallest that's exact beside one of yours.
 - Once you've made it and listed it, on its partner's plate if it has one, the job comes out at
   least as close as was promised. A ring with a partner needs a back pin.
-- The holes that an exact ring would need are the fewest that are exact on one ring.
+- The number in "An exact ring would need …" is the smallest ring that's exact by itself, even if
+  that's more holes than you can drill.
 
 ## What's only tested
 
@@ -170,7 +175,8 @@ these are only tested:
   and seconds. That includes the summary above the checklist, its warnings and the preparation.
   Whether two cuts fall in the same place is proved, but not that the warning is then printed.
   That no line speaks of a back pin with `--no-back-pin` is only tested too. So are naming each gear
-  in its place, saying which way the plate turns, and printing the gear advice when it's due.
+  in its place, saying which way the plate turns, and printing advice on a ring or a gear when it's
+  due.
 - That `--short` chooses the short page, and the words and numbers of its "Cuts 3 to …" line.
 - Which choice of rings counts as the easiest when several are equally close, and which new ring is
   suggested when several are equally close but not exact, or have more than one possible partner.
