@@ -1,11 +1,5 @@
 # Notes
 
-## Open questions
-- `--short` says to repeat the counts that led to cut 2, but on most approximate jobs the moves
-  differ. With `-r 20 7`, repeating them would put cut 6 out by 38'34.3" where the page promises
-  11'34.3", and the circle wouldn't close. Rules 2 and 3 forbid that, so such a job prints in full
-  even with `--short`. Is that what's wanted, or should it have some other short form?
-
 ## Rules that must always hold
 1. If my head can do the job exactly with my rings and gears, I'm never given an approximation. If
    one ring can, alone or with an allowed train, I'm never asked to use two. If it can alone, I'm
