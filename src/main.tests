@@ -29,6 +29,14 @@ test "it needs rings, a job and a real ratio" with scenarios {
   })
 }
 
+test "an angle with a space in it is refused" with scenarios {
+  with_tool(() => {
+    expect run_command("-r 18 5x12d 30m") == refusal(
+      `"30m": this looks like the rest of "5x12d". Join the two, or write 2x30m for a separate job`
+    )
+  })
+}
+
 test "divisions and an angle, each on one ring" with scenarios {
   expected = """
     3 divisions on a 40:1 head
