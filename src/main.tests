@@ -3,7 +3,7 @@ import server/scenarios { CommandResult, run_command }
 import ./fixtures { brown_and_sharpe, head_with }
 import ./job { Job }
 import ./machinist
-import ./typing { GearedShop, Shop, TypedJob }
+import ./typing { GearedShop, Shop, Spelling, TypedJob, job_shapes }
 
 fn with_tool(scene: fn()) { scenarios.run(main, autostart: false, scene) }
 
@@ -34,6 +34,26 @@ test "an angle with a space in it is refused" with scenarios {
     expect run_command("-r 18 5x12d 30m") == refusal(
       `"30m": this looks like the rest of "5x12d". Join the two, or write 2x30m for a separate job`
     )
+  })
+}
+
+test "two jobs print as they do alone, unless they could be one angle" with scenarios {
+  shop = "-r 18 --largest-ring 3"
+  shapes = job_shapes(each(Spelling.all))
+  between = each("", "-r 18")
+  with_tool(() => {
+    alone = shapes.map(shape => run_command("{shop} {quoted(shape.word())}").stdout)
+    for i, first in shapes {
+      for j, second in shapes {
+        outcome = run_command("{shop} {quoted(first.word())} {between} {quoted(second.word())}")
+        if first.joins(second) {
+          expect outcome.exit_code == 2 and outcome.stdout == ""
+          expect outcome.stderr.contains("Join the two, or write 2x{second.word()} for")
+        } else {
+          expect outcome == CommandResult { stdout: "{alone[i]}\n{alone[j]}" }
+        }
+      }
+    }
   })
 }
 

@@ -46,10 +46,10 @@ type Sixtieths = Int where 0 <= it < 60
 type Digit = Int where 0 <= it <= 9
 type Decimals = List<Digit> where it.size <= 12
 
-table Spelling | degree: Str | minute: Str | second: Str {
-  letters      | "d"         | "m"         | "s"
-  capitals     | "DEG"       | "M"         | "S"
-  signs        | "°"         | "'"         | "\""
+pub table Spelling | degree: Str | minute: Str | second: Str {
+  letters          | "d"         | "m"         | "s"
+  capitals         | "DEG"       | "M"         | "S"
+  signs            | "°"         | "'"         | "\""
 }
 
 // The decimals go on the last part that's written.
@@ -118,4 +118,31 @@ fn TypedAngle.fraction_of_turn(self) -> (Int, Int) {
   }
 
   (part, whole)
+}
+
+// A job that's written with any of the three units. With none, it's a number of divisions.
+pub data JobShape { has_count: Bool, has_unit: [Bool; 3], spelling: Spelling }
+
+pub fn job_shapes(spelling: Spelling) -> List<JobShape> {
+  List.filled_by(16, bits => {
+    has_unit = [(bits & 1) != 0, (bits & 2) != 0, (bits & 4) != 0]
+    JobShape { has_count: (bits & 8) != 0, has_unit, spelling }
+  })
+}
+
+pub fn JobShape.word(self) -> Text {
+  var spacing = ""
+  for at, unit in [@spelling.degree, @spelling.minute, @spelling.second] {
+    if @has_unit[at] { spacing += "12{unit}" }
+  }
+
+  if spacing.is_empty() { spacing = "12" }
+  if @has_count { "3x{spacing}" } else { spacing }
+}
+
+// Whether the two would be one angle, if there were no space between them.
+pub fn JobShape.joins(self, next: JobShape) -> Bool {
+  last = @has_unit.find_last_where(is_there => is_there) else return false
+  first = next.has_unit.find(true) else return false
+  last < first and not next.has_count
 }
