@@ -63,4 +63,7 @@
 - The slack is rounded up to a whole hole.
 - To keep the arithmetic exact, a ring or a ratio is at most 10,000, a job has 2 to 1,000,000 cuts,
   and an angle is over 0 and under 360 degrees, with at most 12 decimal places on its last part.
+- An angle with no count of cuts is refused if the job just before it is an angle that ends in a
+  larger unit than this one begins with. Only the units count, so `12.5d 30m` and `12d 75m` are
+  refused too, though they can't be joined as they stand.
 - If any argument is bad, no job is printed.

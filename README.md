@@ -81,6 +81,12 @@ in an exact job, but it does in most approximate ones.
 | `12.5deg`, `12d30m15s`, `"12°30'"` | two cuts, that far apart |
 | `5x12.5deg`, `5x57` | five cuts at that spacing |
 
+Don't put a space in an angle. `12d 30m` is refused, since it could be one job or two. Write `12d30m`
+for one, or `12d 2x30m` for two.
+
+**Put commas between rings and between gears, never just spaces.** Those can't be told from jobs, so
+`-r 15 16 36` is one ring of 15 holes and two jobs, and `--gears 24 56` is one gear and a job.
+
 | Option | Meaning |
 |-|-|
 | `-r 15,16,17` | the rings of one plate |

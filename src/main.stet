@@ -3,6 +3,7 @@ import cli
 import io
 import system
 import ./head { Gear, Head, Ratio, Ring, Slack }
+import ./job { Job }
 import ./notation
 import ./report
 
@@ -39,6 +40,18 @@ fn parse_gears(words: [Text]) -> List<Gear> {
   gears
 }
 
+fn parse_jobs(words: [Text]) -> List<Job> {
+  jobs = parse_each(words, notation.parse_job)
+  for at in 1..words.size {
+    word = words[at]
+    notation.check_separate(words[at - 1], word) catch problem {
+      fail BadArgument { word, problem }
+    }
+  }
+
+  jobs
+}
+
 fn run(options: Options) {
   plates = parse_each(options.rings, notation.parse_plate)
   head = Head {
@@ -49,7 +62,7 @@ fn run(options: Options) {
     gears: parse_gears(options.gears),
   }
 
-  for at, job in parse_each(options.jobs, notation.parse_job) {
+  for at, job in parse_jobs(options.jobs) {
     if at > 0 { Console.print("") }
     page = if options.short {
       report.short_lines(head, job, options.largest_ring)

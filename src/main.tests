@@ -37,6 +37,52 @@ test "an angle with a space in it is refused" with scenarios {
   })
 }
 
+test "only the job just before counts as the start of an angle" with scenarios {
+  with_tool(() => {
+    expect run_command("-r 18 36 12d 30m").exit_code == 2
+    expect run_command("-r 18 12d 36 30m").exit_code == 0
+  })
+}
+
+test "angles that can't be joined are separate jobs" with scenarios {
+  expected = """
+    2 cuts 0°30'00.0" apart on a 40:1 head
+    Exact, with the crank pin in the 18-hole ring.
+
+        [ ] Lock the plate.
+        [ ] Crank forward until the work turns, to take up the slack.
+        [ ] Go on to a hole of the 18-hole ring, and seat the crank pin. Mark that hole 0.
+    [ ] Cut 1 at 0°00'00.0"
+        [ ] Crank forward 1 hole, to hole 1
+    [ ] Cut 2 at 0°30'00.0"
+
+    2 cuts 12°00'00.0" apart on a 40:1 head
+    Exact, with the crank pin in the 18-hole ring.
+
+        [ ] Lock the plate.
+        [ ] Crank forward until the work turns, to take up the slack.
+        [ ] Go on to a hole of the 18-hole ring, and seat the crank pin. Mark that hole 0.
+    [ ] Cut 1 at 0°00'00.0"
+        [ ] Crank forward 1 turn + 6 holes, to hole 6
+    [ ] Cut 2 at 12°00'00.0"
+
+    2 cuts 0°30'00.0" apart on a 40:1 head
+    Exact, with the crank pin in the 18-hole ring.
+
+        [ ] Lock the plate.
+        [ ] Crank forward until the work turns, to take up the slack.
+        [ ] Go on to a hole of the 18-hole ring, and seat the crank pin. Mark that hole 0.
+    [ ] Cut 1 at 0°00'00.0"
+        [ ] Crank forward 1 hole, to hole 1
+    [ ] Cut 2 at 0°30'00.0"
+
+    """
+  with_tool(() => {
+    expect run_command("-r 18 --ratio 40 --ratio 40 30m 12d 2x30m")
+      == CommandResult { stdout: expected }
+  })
+}
+
 test "two jobs print as they do alone, unless they could be one angle" with scenarios {
   shop = "-r 18 --largest-ring 3"
   shapes = job_shapes(each(Spelling.all))

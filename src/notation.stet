@@ -13,6 +13,7 @@ pub type Problem =
   | over_sixty
   | too_precise
   | angle_out_of_range
+  | split_angle(start: Text, rest: Text)
 
 pub fn Problem.message(self) -> Text {
   match self {
@@ -24,6 +25,8 @@ pub fn Problem.message(self) -> Text {
     :over_sixty => "minutes and seconds have to be less than 60"
     :too_precise => "an angle can have at most {Amount.places} decimal places"
     :angle_out_of_range => "an angle has to be more than 0 and less than 360 degrees"
+    :split_angle(start, rest) =>
+      "this looks like the rest of \"{start}\". Join the two, or write 2x{rest} for a separate job"
   }
 }
 
@@ -55,6 +58,16 @@ pub fn parse_job(text: Str) -> Job {
   Job { ..parse_spacing(spacing), cuts: parse_count(count) }
 }
 
+// Refuses two jobs in a row that may be one angle with a space in it, such as "5x12d" and "30m".
+pub fn check_separate(before: Str, text: Str) {
+  ends_in = units_in(before).last() else return
+  begins_with = units_in(text).first() else return
+  has_count = text.lower_ascii().has('x')
+  if ends_in.seconds > begins_with.seconds and not has_count {
+    fail Problem.split_angle(before, text)
+  }
+}
+
 fn parse_spacing(text: Str) -> Job {
   if is_digits(text) { return Job.divisions(parse_count(text)) }
 
@@ -73,6 +86,12 @@ table Unit | letter: Str | sign: Str | seconds: Int {
   degree   | "d"         | "°"       | 3600
   minute   | "m"         | "'"       | 60
   second   | "s"         | "\""      | 1
+}
+
+// The units that a job is written with, largest first. Divisions have none.
+fn units_in(job: Str) -> List<Unit> {
+  lowered = job.lower_ascii()
+  Unit.all.filter(unit => lowered.contains(unit.letter) or lowered.contains(unit.sign))
 }
 
 // A number of degrees, minutes or seconds.
