@@ -691,6 +691,47 @@ test "a short page with gears" with scenarios {
   })
 }
 
+test "the gears come off before the plate is locked" with scenarios {
+  expected = """
+    127 divisions on a 40:1 head
+    Exact, with the crank pin in the 15-hole ring and change gears.
+    Gears: 56 on the spindle drives 24 on the plate's shaft.
+
+        [ ] Unlock the plate. Fit the gears, with idlers so that the plate turns against the crank.
+        [ ] Crank forward until the work and the plate both turn, to take up the slack.
+        [ ] Go on to a hole of the 15-hole ring, and seat the crank pin. Mark that hole 0.
+    [ ] Cut 1 at 0°00'00.0"
+        [ ] Crank forward 5 holes, to hole 5
+    [ ] Cut 2 at 2°50'04.7"
+    [ ] Cuts 3 to 126: before each one, repeat the counts that led to cut 2
+        [ ] Crank forward 5 holes, to hole 0
+    [ ] Cut 127 at 357°09'55.3"
+        [ ] Crank forward 5 holes, to hole 5
+    [ ] Check: the work has made exactly one turn, so cut 1 should line up again
+
+    36 divisions on a 40:1 head
+    Exact, with the crank pin in the 18-hole ring.
+
+        [ ] Take off any change gears.
+        [ ] Lock the plate.
+        [ ] Crank forward until the work turns, to take up the slack.
+        [ ] Go on to a hole of the 18-hole ring, and seat the crank pin. Mark that hole 0.
+    [ ] Cut 1 at 0°00'00.0"
+        [ ] Crank forward 1 turn + 2 holes, to hole 2
+    [ ] Cut 2 at 10°00'00.0"
+    [ ] Cuts 3 to 35: before each one, repeat the counts that led to cut 2
+        [ ] Crank forward 1 turn + 2 holes, to hole 16
+    [ ] Cut 36 at 350°00'00.0"
+        [ ] Crank forward 1 turn + 2 holes, to hole 0
+    [ ] Check: the work has made exactly one turn, so cut 1 should line up again
+
+    """
+  with_tool(() => {
+    expect run_command("-r 15,16,17,18,19,20 {twelve_gears} --short 127 36")
+      == CommandResult { stdout: expected }
+  })
+}
+
 test "a short page on two rings" with scenarios {
   expected = """
     69 divisions on a 40:1 head
