@@ -309,10 +309,25 @@ fn check_preparation(page: [Text], rings: [Int]) {
   expect crank.contains("the {rings[0]}-hole ring, and seat the crank pin")
 }
 
+// Whoever has gears may have left some on after another job. By the first turn of the crank, they
+// have to be on just if the page needs them, or else the head jams or the cuts are wrong.
+fn check_gears_at_first_crank(page: [Text], head: Head, are_needed: Bool) {
+  var are_on = not head.gears.is_empty()
+  for line in page {
+    if line.contains("[ ] Crank") { break }
+    if line.contains("Fit the gears") { are_on = true }
+    if line == "    [ ] Take off any change gears." { are_on = false }
+    if line.contains("Lock the plate") or line.contains("seat the back pin") { expect not are_on }
+  }
+
+  expect are_on == are_needed
+}
+
 fn check_geared_page(page: [Text], head: Head, job: Job, best: Fitting) {
   expect page[1] == "Exact, with the crank pin in the {best.ring}-hole ring and change gears."
   expect page[2].starts_with("Gears: ") and integers_in(page[2]) == best.teeth
   expect page[3] == ""
+  check_gears_at_first_crank(page, head, are_needed: true)
   way = if best.is_against { "against" } else { "with" }
   expect page[4].contains("Unlock the plate") and page[4].ends_with("turns {way} the crank.")
   expect page[5].contains("Crank forward until the work and the plate both turn")
@@ -353,7 +368,11 @@ pub fn check_page(page: [Text], head: Head, job: Job, largest_ring: Ring) {
     return
   }
 
-  expect not page.any(line => line.lower_ascii().contains("gears"))
+  for line in page.filter(line => line.lower_ascii().contains("gears")) {
+    expect not head.gears.is_empty() and line == "    [ ] Take off any change gears."
+  }
+
+  check_gears_at_first_crank(page, head, are_needed: false)
   check_preparation(page, rings)
 
   crank_ring = rings[0]
