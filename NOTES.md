@@ -20,6 +20,7 @@
 12. Once I list the gear worth getting, the job is exact.
 13. `--short` doesn't change the rings, the gears, the advice or the preparation.
 14. Without `--short`, every cut and every move is printed.
+15. When I list gears, every page tells me either to fit them or to take them off, before I crank.
 
 ## Other rules
 - A back pin reaches any ring.

@@ -53,7 +53,8 @@ Change gears can, by turning the plate while you crank:
 
 A train is two or four of your gears. Don't list your idlers. Count the turns and holes on the
 plate as it moves. If the job is still approximate, the page names the smallest gear of 20 to 127
-teeth that would make it exact, or says that none would.
+teeth that would make it exact, or says that none would. When you list gears, a page that doesn't use
+them has "Take off any change gears." as its first step.
 
 **Leave `--gears` off for a tilted head or a helix,** where the spindle can't be geared to the plate.
 

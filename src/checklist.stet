@@ -1,45 +1,49 @@
 // The words for the steps that the machinist ticks off.
 import ./angle { Angle }
-import ./head { Slack }
+import ./head { Head }
 import ./plan { Plan }
 import ./steps { Count, Step, short_steps, steps }
 
-pub fn lines(plan: Plan, slack: Slack) -> List<Text> {
+pub fn lines(plan: Plan, head: Head) -> List<Text> {
   // After the preparation, there's a line for each step, in order.
-  claim result.starts_with(preparation(plan).map(action => indented(action)))
-  claim result.ends_with(steps(plan, slack).map(step => describe_step(step, plan)))
-  claim result.size == preparation(plan).size + steps(plan, slack).size
+  claim result.starts_with(preparation(plan, head).map(action => indented(action)))
+  claim result.ends_with(steps(plan, head.slack).map(step => describe_step(step, plan)))
+  claim result.size == preparation(plan, head).size + steps(plan, head.slack).size
 
-  var page = preparation(plan).map(action => indented(action))
-  for step in steps(plan, slack) { page.push(describe_step(step, plan)) }
+  var page = preparation(plan, head).map(action => indented(action))
+  for step in steps(plan, head.slack) { page.push(describe_step(step, plan)) }
   page
 }
 
 // The same, with one line in place of the cuts in the middle, if they can be left out.
-pub fn short_lines(plan: Plan, slack: Slack) -> List<Text> {
+pub fn short_lines(plan: Plan, head: Head) -> List<Text> {
   // After the preparation, there's a line for each step that's kept, and one between the two ends.
-  claim if short_steps(plan, slack) is some(kept) {
+  claim if short_steps(plan, head.slack) is some(kept) {
     result.starts_with(
-      preparation(plan).map(action => indented(action))
+      preparation(plan, head).map(action => indented(action))
         + kept.start.map(step => describe_step(step, plan))
     )
       and result.ends_with(kept.end.map(step => describe_step(step, plan)))
-      and result.size == preparation(plan).size + kept.start.size + 1 + kept.end.size
+      and result.size == preparation(plan, head).size + kept.start.size + 1 + kept.end.size
   } else {
-    result == lines(plan, slack)
+    result == lines(plan, head)
   }
 
-  short = short_steps(plan, slack) else return lines(plan, slack)
-  preparation(plan).map(action => indented(action))
+  short = short_steps(plan, head.slack) else return lines(plan, head)
+  preparation(plan, head).map(action => indented(action))
     + short.start.map(step => describe_step(step, plan))
     + [describe_repeats(plan)]
     + short.end.map(step => describe_step(step, plan))
 }
 
-fn preparation(plan: Plan) -> List<Text> {
+fn preparation(plan: Plan, head: Head) -> List<Text> {
+  // An earlier job may have left gears on, and they'd jam a plate that's held still.
+  var actions = List<Text>()
+  if plan.train is none and not head.gears.is_empty() { actions.push("Take off any change gears.") }
+
   moving = if plan.train is none { "the work turns" } else { "the work and the plate both turn" }
   ring = plan.setup.crank_ring
-  [
+  actions + [
     prepare_plate(plan),
     "Crank forward until {moving}, to take up the slack.",
     "Go on to a hole of the {ring}-hole ring, and seat the crank pin. Mark that hole 0.",

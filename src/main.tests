@@ -553,6 +553,7 @@ test "one exact ring comes before gears" with scenarios {
     3 divisions on a 40:1 head
     Exact, with the crank pin in the 15-hole ring.
 
+        [ ] Take off any change gears.
         [ ] Lock the plate.
         [ ] Crank forward until the work turns, to take up the slack.
         [ ] Go on to a hole of the 15-hole ring, and seat the crank pin. Mark that hole 0.
@@ -617,6 +618,7 @@ test "a job that's still approximate gets a gear worth getting" with scenarios {
     Gear worth getting: 20 teeth. It would be exact.
     To move the plate, pull the back pin and leave the crank pin seated.
 
+        [ ] Take off any change gears.
         [ ] Unlock the plate, and seat the back pin in the 39-hole ring. Mark that hole 0.
         [ ] Crank forward until the work turns, to take up the slack.
         [ ] Go on to a hole of the 41-hole ring, and seat the crank pin. Mark that hole 0.
@@ -645,6 +647,7 @@ test "it may be that no new gear is exact" with scenarios {
     It would bring the worst error down to 7.0". An exact ring would need 32400 holes.
     No new gear of 20 to 127 teeth would be exact.
 
+        [ ] Take off any change gears.
         [ ] Lock the plate.
         [ ] Crank forward until the work turns, to take up the slack.
         [ ] Go on to a hole of the 37-hole ring, and seat the crank pin. Mark that hole 0.

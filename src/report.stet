@@ -11,23 +11,23 @@ import ./solver
 import ./train { Train }
 
 pub fn lines(head: Head, job: Job, largest_ring: Ring) -> List<Text> {
-  // The page ends with the whole checklist, for the rings that were chosen and this head's slack.
+  // The page ends with the whole checklist, for the rings that were chosen and this head.
   claim result
     == describe_method(head, solver.solve(head, job), largest_ring)
-      + checklist.lines(solver.solve(head, job), head.slack)
+      + checklist.lines(solver.solve(head, job), head)
 
   plan = solver.solve(head, job)
-  describe_method(head, plan, largest_ring) + checklist.lines(plan, head.slack)
+  describe_method(head, plan, largest_ring) + checklist.lines(plan, head)
 }
 
 pub fn short_lines(head: Head, job: Job, largest_ring: Ring) -> List<Text> {
   // Only the checklist is shortened. All that's above it is as on the full page.
   claim result
     == describe_method(head, solver.solve(head, job), largest_ring)
-      + checklist.short_lines(solver.solve(head, job), head.slack)
+      + checklist.short_lines(solver.solve(head, job), head)
 
   plan = solver.solve(head, job)
-  describe_method(head, plan, largest_ring) + checklist.short_lines(plan, head.slack)
+  describe_method(head, plan, largest_ring) + checklist.short_lines(plan, head)
 }
 
 fn describe_method(head: Head, plan: Plan, largest_ring: Ring) -> List<Text> {
