@@ -36,6 +36,29 @@ test "a second ratio is refused" with scenarios {
   })
 }
 
+test "no option in the help has a value ignored" with scenarios {
+  with_tool(() => {
+    var tried = 0
+    for line in page_for("--help") {
+      (names, some(_)) = line.trim().cut_text("  ") else continue
+      [.., option, value] = names.words().list() else continue
+      if value.starts_with("-") or line.ends_with("(can be repeated)") { continue }
+
+      command = "-r 21,23 {option} 7 2x251"
+      expect page_for("{command} {option}=07") == page_for(command)
+      for more in ["{option} 9", "{option}=9 {option} 7", "{option} 7 {option} 9"] {
+        outcome = run_command("{command} {more}")
+        expect outcome.exit_code == 2 and outcome.stdout == "" and outcome.stderr.contains(option)
+      }
+
+      expect run_command("{option} 0 {command}") == run_command("{option} 0 -r 21,23 2x251")
+      tried += 1
+    }
+
+    expect tried >= 3
+  })
+}
+
 test "an angle with a space in it is refused" with scenarios {
   with_tool(() => {
     expect run_command("-r 18 5x12d 30m") == refusal(
