@@ -67,4 +67,6 @@
 - An angle with no count of cuts is refused if the job just before it is an angle that ends in a
   larger unit than this one begins with. Only the units count, so `12.5d 30m` and `12d 75m` are
   refused too, though they can't be joined as they stand.
+- Each value of `--ratio`, `--slack` or `--largest-ring` has to be valid. They're compared as
+  numbers, so `40` and `040` agree.
 - If any argument is bad, no job is printed.

@@ -98,6 +98,9 @@ for one, or `12d 2x30m` for two.
 | `--slack 45` | how far a backward move overshoots, in degrees of the crank (90). It has to be at least your worm's backlash |
 | `--largest-ring 100` | the most holes that you could drill in a new ring (200) |
 
+Each option applies to every job, wherever it stands. So two different values of `--ratio`, `--slack`
+or `--largest-ring` are refused.
+
 It exits with 0 for an exact or an approximate answer, and with 2 for a bad argument.
 
 ## What's proved

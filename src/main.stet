@@ -25,6 +25,38 @@ Options is cli.Cli {
   jobs as "JOB", rings as "-r --rings HOLES", gears as "--gears TEETH", slack as "--slack DEGREES"
 }
 
+// The same command line, with every value that a number was given. Options only keeps the last,
+// since with lists there, the help would lose the defaults and invite repeats.
+data AllValues {
+  jobs: Words,
+  rings: Words,
+  gears: List<Text>,
+  ratio: List<Ratio>,
+  slack: List<Slack>,
+  largest_ring: List<Ring>,
+  no_back_pin: Bool,
+  short: Bool,
+}
+
+AllValues is cli.Cli { jobs as "JOB", rings as "-r --rings" }
+
+fn check_agree<T: Equal + Shown>(option: Literal, values: [T]) {
+  other = values.first_where(value => value != values[0]) else return
+  fail cli.invalid(
+    "crank",
+    "{option} applies to every job, so it can't be both {values[0]} and {other}",
+  )
+}
+
+fn read_options() -> Options {
+  options = cli.read<Options>("crank")
+  given = cli.read<AllValues>("crank")
+  check_agree("--ratio", given.ratio)
+  check_agree("--slack", given.slack)
+  check_agree("--largest-ring", given.largest_ring)
+  options
+}
+
 type BadArgument { word: Text, problem: notation.Problem }
 
 fn parse_each<T>(words: [Text], parse: fn(Str) -> T fails notation.Problem) -> List<T> {
@@ -75,7 +107,7 @@ fn run(options: Options) {
 }
 
 fn main() -> u8 {
-  options = cli.read<Options>("crank") catch e { return cli.report(e) }
+  options = read_options() catch e { return cli.report(e) }
   run(options) catch BadArgument { word, problem } {
     message = "\"{word}\": {problem.message()}"
     return io.report(2, "crank: {system.unquoted_line(message)}")

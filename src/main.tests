@@ -32,7 +32,7 @@ test "it needs rings, a job and a real ratio" with scenarios {
 test "a second ratio is refused" with scenarios {
   with_tool(() => {
     expect run_command("-r 18 --ratio 40 36 --ratio 90 36")
-      == refusal(`"--ratio": it applies to every job, so it can't be both 40 and 90`)
+      == refusal("--ratio applies to every job, so it can't be both 40 and 90 (see --help)")
   })
 }
 
