@@ -692,6 +692,87 @@ test "it may be that no new gear is exact" with scenarios {
   })
 }
 
+test "the ring worth making may need the gears" with scenarios {
+  expected = """
+    3 cuts 1°35'09.3" apart on a 40:1 head
+    Approximate, with the crank pin in the 19-hole ring and the back pin in the 20-hole ring.
+    The worst cut is 6.8" from its true place.
+    Ring worth making: 11 holes, with your gears. It would be exact.
+    Gear worth getting: 20 teeth. It would be exact.
+    To move the plate, pull the back pin and leave the crank pin seated.
+
+        [ ] Take off any change gears.
+        [ ] Unlock the plate, and seat the back pin in the 20-hole ring. Mark that hole 0.
+        [ ] Crank forward until the work turns, to take up the slack.
+        [ ] Go on to a hole of the 19-hole ring, and seat the crank pin. Mark that hole 0.
+    [ ] Cut 1 at 0°00'00.0"
+        [ ] Crank forward 10 holes, to hole 10
+        [ ] Plate back 12 holes, to hole 8
+        [ ] Plate forward 5 holes, to hole 13, to take up the slack
+    [ ] Cut 2 at 1°35'09.3" (3.4" past)
+        [ ] Crank forward 10 holes, to hole 1
+        [ ] Plate back 12 holes, to hole 1
+        [ ] Plate forward 5 holes, to hole 6, to take up the slack
+    [ ] Cut 3 at 3°10'18.5" (6.8" past)
+
+    """
+  with_tool(() => {
+    expect run_command("-r 15,16,17,18,19,20 {twelve_gears} 3x227")
+      == CommandResult { stdout: expected }
+  })
+}
+
+test "and may with no back pin, where no ring alone gets closer" with scenarios {
+  expected = """
+    3 cuts 2°21'10.6" apart on a 40:1 head
+    Approximate, with the crank pin in the 49-hole ring.
+    The worst cut is 4'10.7" from its true place.
+    Ring worth making: 4 holes, with your gears. It would be exact.
+    Gear worth getting: 26 teeth. It would be exact.
+
+        [ ] Take off any change gears.
+        [ ] Lock the plate.
+        [ ] Crank forward until the work turns, to take up the slack.
+        [ ] Go on to a hole of the 49-hole ring, and seat the crank pin. Mark that hole 0.
+    [ ] Cut 1 at 0°00'00.0"
+        [ ] Crank forward 13 holes, to hole 13
+    [ ] Cut 2 at 2°21'10.6" (2'05.3" past)
+        [ ] Crank forward 13 holes, to hole 26
+    [ ] Cut 3 at 4°42'21.2" (4'10.7" past)
+
+    """
+  with_tool(() => {
+    expect run_command("-r 37,39,41,43,47,49 {twelve_gears} --no-back-pin --largest-ring 49 3x153")
+      == CommandResult { stdout: expected }
+  })
+}
+
+test "a ring that's exact with the gears isn't suggested if it's too large" with scenarios {
+  expected = """
+    3 cuts 1°35'09.3" apart on a 40:1 head
+    Approximate, with the crank pin in the 17-hole ring.
+    The worst cut is 16.8" from its true place.
+    No new ring of up to 10 holes gets closer.
+    An exact ring would need 227 holes without gears.
+    Gear worth getting: 20 teeth. It would be exact.
+
+        [ ] Take off any change gears.
+        [ ] Lock the plate.
+        [ ] Crank forward until the work turns, to take up the slack.
+        [ ] Go on to a hole of the 17-hole ring, and seat the crank pin. Mark that hole 0.
+    [ ] Cut 1 at 0°00'00.0"
+        [ ] Crank forward 3 holes, to hole 3
+    [ ] Cut 2 at 1°35'09.3" (8.4" past)
+        [ ] Crank forward 3 holes, to hole 6
+    [ ] Cut 3 at 3°10'18.5" (16.8" past)
+
+    """
+  with_tool(() => {
+    expect run_command("-r 15,16,17,18,19,20 {twelve_gears} --no-back-pin --largest-ring 10 3x227")
+      == CommandResult { stdout: expected }
+  })
+}
+
 test "once the gear worth getting is listed, the job is exact" with scenarios {
   with_tool(() => {
     page = page_for("{three_plates} {twelve_gears} --gears 20 383")
