@@ -1,6 +1,6 @@
 import ./fixtures { brown_and_sharpe, head_with, without_back_pin }
 import ./job { Job }
-import ./typing { Shop, TypedJob }
+import ./typing { GearedShop, Shop, TypedJob }
 
 fn ring_worth_making(head: Head, current: Plan, largest: Ring) -> Plan? {
   if advise(head, current, largest) is :make(better) { better } else { none }
@@ -34,17 +34,48 @@ test "with no back pin, equally close rings go to the smallest" {
   expect ring_worth_making(head, current, largest: 200)?.setup == Setup(2)
 }
 
+fn with_ring(take head: Head, ring: Ring, plate: Int) -> Head {
+  head.plates[plate].rings.push(ring)
+  head
+}
+
+fn with_ring_made(head: Head, setup: Setup) -> Head {
+  partner = setup.plate_ring else head.plates[0].rings[0]
+  at = head.plates.find_where(plate => plate.rings.has(partner)) else panic("the partner is owned")
+  with_ring(head, setup.crank_ring, at)
+}
+
 test "with the ring made, the job comes out as promised" (shop: Shop, typed: TypedJob) {
   job = typed.meaning() else return
-  var head = shop.head()
+  head = shop.head()
   better = ring_worth_making(head, solver.solve(head, job), shop.largest_ring) else return
-  partner = better.setup.plate_ring else head.plates[0].rings[0]
-  at = head.plates.find_where(plate => plate.rings.has(partner)) else panic("the partner is owned")
-  head.plates[at].rings.push(better.setup.crank_ring)
-
-  error = solver.solve(head, job).worst_error()
+  error = solver.solve(with_ring_made(head, better.setup), job).worst_error()
   expect not error.is_less_than(better.worst_error())
     and not better.worst_error().is_less_than(error)
+}
+
+type Divisions = Int where 2 <= it <= 100
+
+test "if any new ring makes the job exact, so does the one worth making" (
+  geared: GearedShop,
+  count: Divisions,
+) {
+  (head, largest, job) = (geared.head(), geared.shop.largest_ring, Job.divisions(count))
+  current = solver.solve(head, job)
+  better = ring_worth_making(head, current, largest)
+  after = if better is some(plan) {
+    solver.solve(with_ring_made(head, plan.setup), job)
+  } else {
+    current
+  }
+
+  if after.is_exact() { return }
+
+  for ring in 1..=largest {
+    for plate in 0..head.plates.size {
+      expect not solver.solve(with_ring(head, ring, plate), job).is_exact()
+    }
+  }
 }
 
 test "an exact ring has the holes that the crank's fraction of a turn needs" {

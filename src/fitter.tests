@@ -1,6 +1,6 @@
 // A model fitter tries the gears in every place, on every ring. None of this uses the program's
 // arithmetic.
-import ./head { Head }
+import ./head { Head, Plate, Ring }
 import ./job { Job }
 
 // The teeth are in the order printed, so each gear at an even place drives the next.
@@ -64,6 +64,15 @@ pub fn best_fitting(head: Head, job: Job) -> Fitting? {
 pub fn smallest_gear_that_helps(head: Head, job: Job) -> Int? {
   for gear in 20..=127 {
     if best_fitting(Head { ..head, gears: head.gears + [gear] }, job) is not none { return gear }
+  }
+
+  none
+}
+
+pub fn smallest_ring_to_gear(head: Head, job: Job, largest: Ring) -> Int? {
+  for ring in 1..=largest {
+    drilled = Head { ..head, plates: [Plate { rings: [ring] }] }
+    if best_fitting(drilled, job) is not none { return ring }
   }
 
   none

@@ -1,6 +1,6 @@
 // A model machinist reads the printed page and follows it on a head whose worm has slack. What
 // happens is compared with a search of every hole. None of this uses the program's arithmetic.
-import ./fitter { Fitting, best_fitting, smallest_gear_that_helps }
+import ./fitter { Fitting, best_fitting, smallest_gear_that_helps, smallest_ring_to_gear }
 import ./head { Head, Ring }
 import ./job { Job }
 
@@ -246,13 +246,21 @@ fn holes_needed(head: Head, job: Job) -> i128 {
 }
 
 fn check_advice(page: [Text], head: Head, job: Job, current: Worst, largest_ring: Ring) {
+  if smallest_ring_to_gear(head, job, largest_ring) is some(ring)
+      and ring < holes_needed(head, job) {
+    holes = if ring == 1 { "1 hole" } else { "{ring} holes" }
+    expect page.has("Ring worth making: {holes}, with your gears. It would be exact.")
+    expect not page.any(line => line.contains("new ring") or line.contains("An exact ring"))
+    return
+  }
+
   rings = best_new_rings(head, job, largest_ring)
   best = least_error(head, job, rings[0], rings.get(1) else 1)
   suggestion = page.find_where(line => line.starts_with("Ring worth making"))
   is_worth_making = best.size == 0 or best.tenths(head, job) < current.tenths(head, job)
   expect (suggestion is not none) == is_worth_making
   if suggestion is some(at) {
-    expect integers_in(page[at]) == rings
+    expect integers_in(page[at]) == rings and not page[at].contains("gears")
 
     // Unless the page asks for a back pin, the new ring keeps the promise by itself.
     expect page[at].contains("back pin") == best.is_less(least_error(head, job, rings[0], 1))
@@ -267,7 +275,8 @@ fn check_advice(page: [Text], head: Head, job: Job, current: Worst, largest_ring
     )
   }
 
-  expect integers_in(text_after("An exact ring would need", page)) == [Int(holes_needed(head, job))]
+  caveat = if head.gears.is_empty() { "" } else { " without gears" }
+  expect text_after("An exact ring would need ", page) == "{holes_needed(head, job)} holes{caveat}."
 }
 
 // It comes straight after the ring advice.
@@ -369,7 +378,9 @@ pub fn check_page(page: [Text], head: Head, job: Job, largest_ring: Ring) {
   }
 
   for line in page.filter(line => line.lower_ascii().contains("gears")) {
-    expect not head.gears.is_empty() and line == "    [ ] Take off any change gears."
+    is_ring_advice = line.starts_with("Ring worth making") or line.contains("An exact ring")
+    expect not head.gears.is_empty()
+    expect is_ring_advice or line == "    [ ] Take off any change gears."
   }
 
   check_gears_at_first_crank(page, head, are_needed: false)
