@@ -21,6 +21,8 @@
 13. `--short` doesn't change the rings, the gears, the advice or the preparation.
 14. Without `--short`, every cut and every move is printed.
 15. When I list gears, every page tells me either to fit them or to take them off, before I crank.
+16. If a ring that I can drill would make the job exact, with or without my gears, the ring worth
+    making is exact once I list it.
 
 ## Other rules
 - A back pin reaches any ring.
@@ -38,7 +40,6 @@
   listed doesn't matter.
 - If gears are listed and the job is approximate, the gear worth getting is the smallest of 20 to 127
   teeth that makes an exact train with my gears and a ring that I own. It may be a size that I have.
-- The ring advice is worked out without gears, so with them a new ring may do better than it says.
 - Among equally close choices, one ring beats two. Then come the fewest backward moves, the fewest
   holes to count and the smallest rings. The holes are those on the checklist, with the slack's and
   without whole turns. The order in which rings are listed doesn't matter.
@@ -53,9 +54,12 @@
 - Cuts may go on past one turn. Their angles are printed without the whole turns.
 - If the rings are so coarse that two cuts meant for different places fall in the same one, on any
   turn, the checklist comes with a warning. Cuts that are meant to repeat, as in `24x12`, get none.
-- The ring worth making is the smallest that's exact alone, or else the smallest that's exact beside
-  an owned ring, or else the one that gets closest. Ties go to a ring that works alone, then to the
-  smallest, then to the smallest partner. With `--no-back-pin`, only rings that work alone count.
+- The ring worth making is the smallest that's exact alone or with an allowed train of my gears, or
+  else the smallest that's exact beside an owned ring, or else the one that gets closest without
+  gears. Ties go to a ring that works alone, then to the smallest, then to the smallest partner.
+  With `--no-back-pin`, no ring has a partner.
+- The advice only says "with your gears" if the ring needs them. When gears are listed, "An exact
+  ring would need …" ends with "without gears".
 - If no new ring is closer, the page says that none "gets closer". If the best is closer but not
   exact, and its worst error would print just as the present one does, the page says that none "gets
   noticeably closer". Going from 0.1" to under 0.1" counts as noticeable.

@@ -56,6 +56,13 @@ plate as it moves. If the job is still approximate, the page names the smallest 
 teeth that would make it exact, or says that none would. When you list gears, a page that doesn't use
 them has "Take off any change gears." as its first step.
 
+The ring advice counts your gears too. If a new ring would be exact, alone or with them, the smallest
+such ring is the one worth making:
+
+    $ tmp/crank -r 15,16,17,18,19,20 --gears 24,24,28,32,40,44,48,56,64,72,86,100 227 | grep worth
+    Ring worth making: 11 holes, with your gears. It would be exact.
+    Gear worth getting: 20 teeth. It would be exact.
+
 **Leave `--gears` off for a tilted head or a helix,** where the spindle can't be geared to the plate.
 
 For a page to pin up by the mill, add `--short`. One line then stands for the cuts from 3 to the

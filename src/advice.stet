@@ -1,5 +1,6 @@
 // Finds a ring worth making, for a job that the owned rings can only approximate.
 import ./angle { rounding_keeps_order }
+import ./gearing { Gearing, smallest_ring_to_gear }
 import ./head { Head, Ring }
 import ./plan { Plan, exact_has_no_error, same_rings_same_error }
 import ./setup { Setup }
@@ -12,6 +13,8 @@ pub type Advice =
 
 // Drilling a ring is hours of work, so it has to be exact, or gain enough to show on the page.
 pub fn advise(head: Head, current: Plan, largest: Ring) -> Advice {
+  require current.ratio == head.ratio
+
   // A suggested ring is the best one, and without a back pin it works alone.
   claim if result is :make(better) {
     best_new_ring(head, current, largest) == better
@@ -49,10 +52,10 @@ pub fn advise(head: Head, current: Plan, largest: Ring) -> Advice {
 // Returns the best plan that one new ring allows, or none if that's no closer than `current`. Its
 // crank ring is the new one. Its plate ring, if any, is an owned ring to drill the new one beside.
 fn best_new_ring(head: Head, current: Plan, largest: Ring) -> Plan? {
+  require current.ratio == head.ratio
   claim if result is some(better) {
     better.job == current.job
       and better.ratio == current.ratio
-      and better.train is none
       and can_be_made(better.setup, head, largest)
       and not current.is_as_close_as(better)
   }
@@ -77,6 +80,27 @@ fn best_new_ring(head: Head, current: Plan, largest: Ring) -> Plan? {
         and better.has_whole_ticks()
         and is_no_harder_to_make(better.setup, setup)
     }
+  }
+
+  // Nor is one that's exact with the head's gears, and it counts as working alone.
+  claim every gearing: Gearing {
+    if gearing.ring <= largest
+        and gearing.would_work(head, current.job)
+        and not current.has_whole_ticks() {
+      result is some(better)
+        and better.has_whole_ticks()
+        and better.setup.plate_ring is none
+        and better.setup.crank_ring <= gearing.ring
+    }
+  }
+
+  // Any gears are owned, and the ring wouldn't be exact without them.
+  claim if result is some(better) and better.train is some(train) {
+    train.is_owned(head.gears) and not is_exact_alone(current, better.setup.crank_ring)
+  }
+
+  if not current.is_exact() and geared_new_ring(head, current, largest) is some(geared) {
+    return geared
   }
 
   setups = new_setups(head, largest)
@@ -111,7 +135,14 @@ fn best_new_ring(head: Head, current: Plan, largest: Ring) -> Plan? {
   if best.worst_error().is_less_than(current.worst_error()) { best } else { none }
 }
 
-// The same job on other rings. Rings are judged without gears.
+// The smallest new ring that's exact with gears, unless one as small is exact without them.
+fn geared_new_ring(head: Head, current: Plan, largest: Ring) -> Plan? {
+  found = try smallest_ring_to_gear(head, current.job)
+  if found.ring > largest or found.ring >= holes_for_exact(current) { return none }
+  Plan { ..current, setup: Setup(found.ring), train: found.train }
+}
+
+// The same job on other rings, without gears.
 fn on_rings(plan: Plan, setup: Setup) -> Plan {
   claim result == Plan { ..plan, setup, train: none }
 
@@ -120,7 +151,8 @@ fn on_rings(plan: Plan, setup: Setup) -> Plan {
 
 // Once the ring is made, on any plate that has its partner, the job comes out as well as promised.
 pub proof fn promise_is_kept(better: Plan, later: Head) {
-  require later.ratio == better.ratio and better.train is none and is_owned(better.setup, later)
+  require later.ratio == better.ratio and is_owned(better.setup, later)
+  require if better.train is some(train) { train.is_owned(later.gears) }
   claim if solver.solve(later, better.job) returns plan {
     plan.is_as_close_as(better) and if better.has_whole_ticks() { plan.has_whole_ticks() }
   }

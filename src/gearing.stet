@@ -20,6 +20,13 @@ pub spec fn Gearing.works(self, head: Head, job: Job) -> Bool {
     and @train.is_exact(job, head.ratio, @ring)
 }
 
+// The same, if the head had that ring.
+pub spec fn Gearing.would_work(self, head: Head, job: Job) -> Bool {
+  @train.is_owned(head.gears)
+    and @train.is_allowed(head.ratio)
+    and @train.is_exact(job, head.ratio, @ring)
+}
+
 pub fn best_gearing(head: Head, job: Job) -> Gearing? {
   claim if result is some(best) { best.works(head, job) }
 
@@ -67,6 +74,30 @@ pub spec fn Gearing.is_preferred_to(self, other: Gearing) -> Bool {
   }
 
   ours.shaft <= theirs.shaft
+}
+
+// The smallest ring of any size, owned or not, that's exact with the head's gears, and such a
+// train.
+pub fn smallest_ring_to_gear(head: Head, job: Job) -> Gearing? {
+  claim if result is some(best) { best.would_work(head, job) }
+  claim every other: Gearing {
+    if other.would_work(head, job) { result is some(best) and best.ring <= other.ring }
+  }
+
+  sizes = gear_sizes(head)
+  var best: Gearing? = none
+  for spindle in sizes {
+    for shaft in sizes {
+      for train in trains_between(spindle, shaft, sizes) {
+        if not train.is_allowed(head.ratio) { continue }
+        ring = train.smallest_exact_ring(job, head.ratio) else continue
+        if best is some(kept) and kept.ring <= ring { continue }
+        if train.is_made_from(head.gears) { best = Gearing { train, ring } }
+      }
+    }
+  }
+
+  best
 }
 
 // The smallest new gear that makes an exact train, for a job that has none now.

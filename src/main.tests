@@ -643,8 +643,7 @@ test "a job that's still approximate gets a gear worth getting" with scenarios {
     3 cuts 0°56'23.8" apart on a 40:1 head
     Approximate, with the crank pin in the 41-hole ring and the back pin in the 39-hole ring.
     The worst cut is 0.1" from its true place.
-    Ring worth making: 197 holes, on the same plate as your 47-hole ring, if you have a back pin.
-    It would bring the worst error down to under 0.1". An exact ring would need 383 holes.
+    Ring worth making: 75 holes, with your gears. It would be exact.
     Gear worth getting: 20 teeth. It would be exact.
     To move the plate, pull the back pin and leave the crank pin seated.
 
@@ -674,7 +673,7 @@ test "it may be that no new gear is exact" with scenarios {
     Approximate, with the crank pin in the 37-hole ring.
     The worst cut is 1'44.3" from its true place.
     Ring worth making: 9 holes.
-    It would bring the worst error down to 7.0". An exact ring would need 32400 holes.
+    It would bring the worst error down to 7.0". An exact ring would need 32400 holes without gears.
     No new gear of 20 to 127 teeth would be exact.
 
         [ ] Take off any change gears.

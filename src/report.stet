@@ -71,7 +71,8 @@ fn describe_approximation(plan: Plan) -> List<Text> {
 }
 
 fn describe_advice(head: Head, plan: Plan, largest_ring: Ring) -> List<Text> {
-  exact_ring = "An exact ring would need {ring_size(advice.holes_for_exact(plan))}."
+  caveat = if head.gears.is_empty() { "" } else { " without gears" }
+  exact_ring = "An exact ring would need {ring_size(advice.holes_for_exact(plan))}{caveat}."
   no_ring = "No new ring of up to {ring_size(largest_ring)}"
   better = match advice.advise(head, plan, largest_ring) {
     :make(best) => best
@@ -79,14 +80,15 @@ fn describe_advice(head: Head, plan: Plan, largest_ring: Ring) -> List<Text> {
     :no_closer => return ["{no_ring} gets closer.", exact_ring]
   }
 
-  ring = "Ring worth making: {describe_new_ring(better.setup)}."
+  ring = "Ring worth making: {describe_new_ring(better)}."
   if better.is_exact() { return ["{ring} It would be exact."] }
   [ring, "It would bring the worst error down to {better.worst_error().size_text()}. {exact_ring}"]
 }
 
-fn describe_new_ring(setup: Setup) -> Text {
-  holes = ring_size(setup.crank_ring)
-  partner = setup.plate_ring else return holes
+fn describe_new_ring(better: Plan) -> Text {
+  holes = ring_size(better.setup.crank_ring)
+  if better.train is not none { return "{holes}, with your gears" }
+  partner = better.setup.plate_ring else return holes
   "{holes}, on the same plate as your {partner}-hole ring, if you have a back pin"
 }
 

@@ -50,6 +50,22 @@ pub fn Train.is_exact(self, job: Job, ratio: Ratio, ring: Ring) -> Bool {
   i128(job.part) * turns.part * ring % (i128(job.whole) * turns.whole) == 0
 }
 
+// The smallest ring on which the job is exact, or none if that would have too many holes.
+pub fn Train.smallest_exact_ring(self, job: Job, ratio: Ratio) -> Ring? {
+  require @is_allowed(ratio)
+  claim if result is some(ring) { @is_exact(job, ratio, ring) }
+  claim every ring: Ring {
+    if @is_exact(job, ratio, ring) { result is some(smallest) and smallest <= ring }
+  }
+
+  // The holes have to clear the job's denominator, and then what's left of the train's.
+  turns = @counted_turns(ratio)
+  for_job = try Ring.of(job.least_factor(turns.part))
+  cleared = Int(i128(job.part) * turns.part * for_job / job.whole)
+  for_train = turns.whole / turns.whole.gcd(cleared)
+  Ring.of(for_job * for_train)
+}
+
 // Whether cranking these holes turns the work `part / whole` of a turn. The worm goes as far as the
 // crank goes on the plate, and as far again as the gears turn the plate, which may be backward.
 pub spec fn Train.turns_work(
@@ -113,6 +129,18 @@ test "a plate that turns with the crank leaves fewer turns to count" {
   expect train.counted_turns(40) == Turns { part: 904, whole: 24 }
   expect Train { ..train, direction: :against_crank }.counted_turns(40)
     == Turns { part: 1016, whole: 24 }
+}
+
+test "the smallest exact ring is the first that trying every size finds" {
+  train = Train { spindle: each(4, 9, 10), shaft: each(1, 6, 8), direction: each(Direction.all) }
+  for whole in 2..=48 {
+    for part in 1..whole {
+      job = Job { cuts: 2, part, whole }
+      var ring: Ring = 1
+      while not train.is_exact(job, 40, ring) { ring += 1 }
+      expect train.smallest_exact_ring(job, 40) == ring
+    }
+  }
 }
 
 test "the plate may turn half the ratio, and no more" {
