@@ -190,6 +190,28 @@ test "two rings, with a backward move" with scenarios {
   })
 }
 
+test "a two-ring page says how to number the holes" with scenarios {
+  expected = """
+    2 cuts 5°13'02.6" apart on a 40:1 head
+    Exact, with the crank pin in the 21-hole ring and the back pin in the 23-hole ring.
+    To move the plate, pull the back pin and leave the crank pin seated.
+    Number the 21-hole ring the way that the crank goes forward, and the 23-hole ring the opposite way.
+
+        [ ] Unlock the plate, and seat the back pin in the 23-hole ring. Mark that hole 0.
+        [ ] Crank forward until the work turns, to take up the slack.
+        [ ] Go on to a hole of the 21-hole ring, and seat the crank pin. Mark that hole 0.
+    [ ] Cut 1 at 0°00'00.0"
+        [ ] Crank forward 14 holes, to hole 14
+        [ ] Plate back 8 holes, to hole 15
+        [ ] Plate forward 6 holes, to hole 21, to take up the slack
+    [ ] Cut 2 at 5°13'02.6"
+
+    """
+  with_tool(() => {
+    expect run_command("-r 21,23 2x69") == CommandResult { stdout: expected }
+  })
+}
+
 test "the holes that take up the slack count in a tie" with scenarios {
   with_tool(() => {
     // With the crank on 39 it's 21 + 34 + 13 holes, and on 49 it's 28 + 28 + 10.
