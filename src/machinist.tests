@@ -45,12 +45,24 @@ fn is_spacing(part: i128, whole: i128, text: Str) -> Bool {
     and tenths_in(text) == Int(tenths).clamp(1, tenths_per_turn - 1)
 }
 
+// Which way the numbers go round a ring. It's the way that the crank goes forward, unless the page
+// says otherwise.
+fn numbering(page: [Text], ring: Int) -> Int {
+  is_opposite = page.any(line => {
+    line.starts_with("Number ") and line.contains("the {ring}-hole ring the opposite way")
+  })
+
+  if is_opposite { -1 } else { 1 }
+}
+
 // Distances are in 1 / (crank_ring * plate_ring * driven) of a turn of the crank. They're what the
 // hands move, and any gears turn the plate a further `drivers / driven` for each turn of the work.
 type Machine {
   crank_ring: Int,
   plate_ring: Int,
   slack_degrees: Int,
+  crank_numbering: Int = 1,
+  plate_numbering: Int = 1,
   drivers: Int = 0,
   driven: Int = 1,
   crank_holes: Int = 0,
@@ -78,7 +90,9 @@ fn Machine.obey(edit self, line: Str) {
     total += if motion.contains("back") { -holes } else { holes }
   }
 
-  expect integers_in(landing) == [total.floor_mod(ring)]
+  // The back pin stands still, so it goes backward round its ring as the plate goes forward.
+  hole = if is_crank { total * @crank_numbering } else { -total * @plate_numbering }
+  expect integers_in(landing) == [hole.floor_mod(ring)]
 
   // The worm pushes the work forward at once, but crosses the slack before it pulls it back.
   slack = (@slack_degrees * @crank_ring * @plate_ring * @driven).ceil_div(360)
@@ -388,7 +402,14 @@ pub fn check_page(page: [Text], head: Head, job: Job, largest_ring: Ring) {
 
   crank_ring = rings[0]
   plate_ring = rings.get(1) else 1
-  machine = Machine { crank_ring, plate_ring, slack_degrees: head.slack }
+  machine = Machine {
+    crank_ring,
+    plate_ring,
+    slack_degrees: head.slack,
+    crank_numbering: numbering(page, crank_ring),
+    plate_numbering: numbering(page, plate_ring),
+  }
+
   check_cautions(page, follow_checklist(page, head, job, machine))
 
   error = least_error(head, job, crank_ring, plate_ring)
