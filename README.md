@@ -15,6 +15,7 @@ or more jobs. This asks for the first two cuts of 69 divisions:
     2 cuts 5°13'02.6" apart on a 40:1 head
     Exact, with the crank pin in the 21-hole ring and the back pin in the 23-hole ring.
     To move the plate, pull the back pin and leave the crank pin seated.
+    Number the 21-hole ring the way that the crank goes forward, and the 23-hole ring the opposite way.
 
         [ ] Unlock the plate, and seat the back pin in the 23-hole ring. Mark that hole 0.
         [ ] Crank forward until the work turns, to take up the slack.
@@ -26,7 +27,8 @@ or more jobs. This asks for the first two cuts of 69 divisions:
     [ ] Cut 2 at 5°13'02.6"
 
 Forward is the same way around for the crank and the plate. Don't count the hole that a pin is
-leaving. Holes are numbered from your mark, in the order that the pin meets them going forward.
+leaving. Holes are numbered from your mark, in the order that the pin meets them going forward. The
+back pin stays still while the plate moves, so its ring is numbered the opposite way to the crank's.
 
 These rings can't make 127 divisions exactly:
 

@@ -170,6 +170,7 @@ test "two rings, with a backward move" with scenarios {
     3 cuts 5°13'02.6" apart on a 40:1 head
     Exact, with the crank pin in the 33-hole ring and the back pin in the 23-hole ring.
     To move the plate, pull the back pin and leave the crank pin seated.
+    Number the 33-hole ring the way that the crank goes forward, and the 23-hole ring the opposite way.
 
         [ ] Unlock the plate, and seat the back pin in the 23-hole ring. Mark that hole 0.
         [ ] Crank forward until the work turns, to take up the slack.
@@ -415,6 +416,7 @@ test "a ring whose gain is too small to print isn't suggested" with scenarios {
     No new ring of up to 200 holes gets noticeably closer.
     An exact ring would need 16200 holes.
     To move the plate, pull the back pin and leave the crank pin seated.
+    Number the 43-hole ring the way that the crank goes forward, and the 41-hole ring the opposite way.
 
         [ ] Unlock the plate, and seat the back pin in the 41-hole ring. Mark that hole 0.
         [ ] Crank forward until the work turns, to take up the slack.
@@ -461,6 +463,7 @@ test "a ring that takes a tenth of a second to under that is suggested" with sce
     Ring worth making: 14 holes, on the same plate as your 43-hole ring, if you have a back pin.
     It would bring the worst error down to under 0.1". An exact ring would need 5400 holes.
     To move the plate, pull the back pin and leave the crank pin seated.
+    Number the 47-hole ring the way that the crank goes forward, and the 39-hole ring the opposite way.
 
         [ ] Unlock the plate, and seat the back pin in the 39-hole ring. Mark that hole 0.
         [ ] Crank forward until the work turns, to take up the slack.
@@ -484,6 +487,7 @@ test "an exact ring is suggested, however small the gain" with scenarios {
     The worst cut is under 0.1" from its true place.
     Ring worth making: 131 holes, on the same plate as your 39-hole ring, if you have a back pin. It would be exact.
     To move the plate, pull the back pin and leave the crank pin seated.
+    Number the 37-hole ring the way that the crank goes forward, and the 47-hole ring the opposite way.
 
         [ ] Unlock the plate, and seat the back pin in the 47-hole ring. Mark that hole 0.
         [ ] Crank forward until the work turns, to take up the slack.
@@ -668,6 +672,7 @@ test "a job that's still approximate gets a gear worth getting" with scenarios {
     Ring worth making: 75 holes, with your gears. It would be exact.
     Gear worth getting: 20 teeth. It would be exact.
     To move the plate, pull the back pin and leave the crank pin seated.
+    Number the 41-hole ring the way that the crank goes forward, and the 39-hole ring the opposite way.
 
         [ ] Take off any change gears.
         [ ] Unlock the plate, and seat the back pin in the 39-hole ring. Mark that hole 0.
@@ -721,6 +726,7 @@ test "the ring worth making may need the gears" with scenarios {
     Ring worth making: 11 holes, with your gears. It would be exact.
     Gear worth getting: 20 teeth. It would be exact.
     To move the plate, pull the back pin and leave the crank pin seated.
+    Number the 19-hole ring the way that the crank goes forward, and the 20-hole ring the opposite way.
 
         [ ] Take off any change gears.
         [ ] Unlock the plate, and seat the back pin in the 20-hole ring. Mark that hole 0.
@@ -872,6 +878,7 @@ test "a short page on two rings" with scenarios {
     69 divisions on a 40:1 head
     Exact, with the crank pin in the 21-hole ring and the back pin in the 23-hole ring.
     To move the plate, pull the back pin and leave the crank pin seated.
+    Number the 21-hole ring the way that the crank goes forward, and the 23-hole ring the opposite way.
 
         [ ] Unlock the plate, and seat the back pin in the 23-hole ring. Mark that hole 0.
         [ ] Crank forward until the work turns, to take up the slack.
@@ -965,6 +972,7 @@ test "an approximate job is short if its moves are the same" with scenarios {
     The worst cut is 1.7" from its true place.
     Ring worth making: 127 holes. It would be exact.
     To move the plate, pull the back pin and leave the crank pin seated.
+    Number the 49-hole ring the way that the crank goes forward, and the 37-hole ring the opposite way.
 
         [ ] Unlock the plate, and seat the back pin in the 37-hole ring. Mark that hole 0.
         [ ] Crank forward until the work turns, to take up the slack.

@@ -44,8 +44,12 @@ fn describe_method(head: Head, plan: Plan, largest_ring: Ring) -> List<Text> {
     if not head.gears.is_empty() { summary.push(describe_new_gear(head, job)) }
   }
 
-  if plan.setup.plate_ring is not none {
+  if plan.setup.plate_ring is some(plate_ring) {
     summary.push("To move the plate, pull the back pin and leave the crank pin seated.")
+    summary.push(
+      "Number the {plan.setup.crank_ring}-hole ring the way that the crank goes forward, "
+        + "and the {plate_ring}-hole ring the opposite way."
+    )
   }
 
   summary.push("")
