@@ -4,7 +4,7 @@ import ./gearing { Gearing, smallest_ring_to_gear }
 import ./head { Head, Ring }
 import ./plan { Plan, exact_has_no_error, same_rings_same_error }
 import ./setup { Setup }
-import ./solver { closest_of_listed, includes, is_owned }
+import ./solver { closest_of_listed, exact_is_closest, includes, is_owned }
 
 pub type Advice =
   | make(Plan)     // The plan's crank ring is worth making.
@@ -36,6 +36,15 @@ pub fn advise(head: Head, current: Plan, largest: Ring) -> Advice {
       (best_new_ring(head, current, largest) else current).worst_error(),
       on_rings(current, setup).worst_error(),
     )
+  }
+
+  // Nor is one that's exact with the head's gears.
+  claim every gearing: Gearing {
+    if gearing.ring <= largest
+        and gearing.would_work(head, current.job)
+        and not current.has_whole_ticks() {
+      result is :make(better) and better.has_whole_ticks()
+    }
   }
 
   // It only says that no ring is closer if none is.
@@ -100,6 +109,17 @@ fn best_new_ring(head: Head, current: Plan, largest: Ring) -> Plan? {
   }
 
   if not current.is_exact() and geared_new_ring(head, current, largest) is some(geared) {
+    proof exact_is_closest(geared, current)
+    prove every setup: Setup {
+      geared.is_as_close_as(on_rings(current, setup))
+        and if on_rings(current, setup).has_whole_ticks() {
+          is_no_harder_to_make(geared.setup, setup)
+        }
+    } by {
+      exact_is_closest(geared, on_rings(current, setup))
+      one_ring_has_its_own_ticks(current, setup)
+    }
+
     return geared
   }
 
@@ -126,6 +146,21 @@ fn best_new_ring(head: Head, current: Plan, largest: Ring) -> Plan? {
     }
   }
 
+  prove if holes_for_exact(current) <= largest {
+    best.has_whole_ticks()
+      and best.setup.plate_ring is none
+      and best.setup.crank_ring <= holes_for_exact(current)
+  } by {
+    prove includes(setups, holes_for_exact(current), none)
+    prove every setup in setups {
+      if setup.has_rings(holes_for_exact(current), none) {
+        on_rings(current, setup).has_whole_ticks()
+      }
+    } by {
+      one_ring_has_its_own_ticks(current, setup)
+    }
+  }
+
   proof exact_has_no_error(best)
   proof exact_has_no_error(current)
   prove if best.has_whole_ticks() and not current.has_whole_ticks() {
@@ -137,9 +172,32 @@ fn best_new_ring(head: Head, current: Plan, largest: Ring) -> Plan? {
 
 // The smallest new ring that's exact with gears, unless one as small is exact without them.
 fn geared_new_ring(head: Head, current: Plan, largest: Ring) -> Plan? {
+  claim if result is some(geared) {
+    ring = geared.setup.crank_ring
+    geared.job == current.job
+      and geared.ratio == current.ratio
+      and geared.has_whole_ticks()
+      and geared.train is some(train)
+      and train.is_owned(head.gears)
+      and ring <= largest
+      and ring < holes_for_exact(current)
+  }
+
+  claim every gearing: Gearing {
+    if gearing.ring <= largest and gearing.would_work(head, current.job) {
+      (result?.setup.crank_ring else holes_for_exact(current)) <= gearing.ring
+    }
+  }
+
   found = try smallest_ring_to_gear(head, current.job)
   if found.ring > largest or found.ring >= holes_for_exact(current) { return none }
   Plan { ..current, setup: Setup(found.ring), train: found.train }
+}
+
+proof fn one_ring_has_its_own_ticks(plan: Plan, setup: Setup) {
+  claim if setup.plate_ring is none {
+    on_rings(plan, setup).has_whole_ticks() == is_exact_alone(plan, setup.crank_ring)
+  }
 }
 
 // The same job on other rings, without gears.

@@ -82,22 +82,62 @@ pub fn smallest_ring_to_gear(head: Head, job: Job) -> Gearing? {
   claim if result is some(best) { best.would_work(head, job) }
   claim every other: Gearing {
     if other.would_work(head, job) { result is some(best) and best.ring <= other.ring }
+  } by {
+    owned_gears_are_listed(other.train, head.gears)
   }
 
   sizes = gear_sizes(head)
   var best: Gearing? = none
-  for spindle in sizes {
-    for shaft in sizes {
-      for train in trains_between(spindle, shaft, sizes) {
-        if not train.is_allowed(head.ratio) { continue }
-        ring = train.smallest_exact_ring(job, head.ratio) else continue
-        if best is some(kept) and kept.ring <= ring { continue }
-        if train.is_made_from(head.gears) { best = Gearing { train, ring } }
+  for done, spindle in sizes {
+    invariant beats_all(best, head, job, sizes[..done], sizes)
+
+    for at, shaft in sizes {
+      invariant beats_all(best, head, job, sizes[..done], sizes)
+      invariant beats_all(best, head, job, [spindle], sizes[..at])
+
+      trains = trains_between(spindle, shaft, sizes)
+      best = with_smaller_ring(best, trains, head, job)
+      prove every other: Gearing {
+        if other.would_work(head, job)
+            and other.train.spindle == spindle
+            and other.train.shaft == shaft {
+          best is some(kept) and kept.ring <= other.ring
+        }
+      } by {
+        owned_gears_are_listed(other.train, head.gears)
+        prove trains.has(other.train)
       }
     }
   }
 
   best
+}
+
+// Returns `best`, unless one of these trains would work on a smaller ring.
+fn with_smaller_ring(best: Gearing?, trains: [Train], head: Head, job: Job) -> Gearing? {
+  claim result == best or (result is some(kept) and kept.would_work(head, job))
+  claim if best is some(other) { result is some(kept) and kept.ring <= other.ring }
+  claim every other: Gearing {
+    if trains.has(other.train) and other.would_work(head, job) {
+      result is some(kept) and kept.ring <= other.ring
+    }
+  }
+
+  var smallest = best
+  for at, train in trains {
+    invariant every other: Gearing {
+      if trains[..at].has(other.train) and other.would_work(head, job) {
+        smallest is some(kept) and kept.ring <= other.ring
+      }
+    }
+
+    if not train.is_allowed(head.ratio) { continue }
+    ring = train.smallest_exact_ring(job, head.ratio) else continue
+    if smallest is some(kept) and kept.ring <= ring { continue }
+    if train.is_made_from(head.gears) { smallest = Gearing { train, ring } }
+  }
+
+  smallest
 }
 
 // The smallest new gear that makes an exact train, for a job that has none now.

@@ -22,6 +22,16 @@ spec fn covers_all(
   }
 }
 
+// Whether no train with such a gear at each end would work on a smaller ring.
+spec fn beats_all(best: Gearing?, head: Head, job: Job, spindles: [Gear], shafts: [Gear]) -> Bool {
+  every other: Gearing {
+    train = other.train
+    if other.would_work(head, job) and spindles.has(train.spindle) and shafts.has(train.shaft) {
+      best is some(kept) and kept.ring <= other.ring
+    }
+  }
+}
+
 spec fn has_stud_from(stud: Stud?, sizes: [Gear]) -> Bool {
   if stud is some(gears) { sizes.has(gears.driven) and sizes.has(gears.driver) }
 }

@@ -29,7 +29,7 @@ proof fn gcd_is_bezouts(a: Parts, b: Parts) { claim a.gcd(b) == bezout(a, b).div
 
 // `n` times the fraction `part / whole` is a whole number just when its lowest denominator divides
 // `n`.
-proof fn lowest_terms(whole: Parts, part: Parts, lowest: Int, n: Int) {
+pub proof fn lowest_terms(whole: Parts, part: Parts, lowest: Int, n: Int) {
   require lowest == whole / whole.gcd(part), n >= 0
   claim 0 < lowest <= whole
   claim (part * n % whole == 0) == (n % lowest == 0)

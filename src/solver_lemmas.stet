@@ -40,7 +40,7 @@ pub proof fn closest_of_listed(best: Plan, listed: [Plan], other: Plan) {
   }
 }
 
-proof fn exact_is_closest(exact: Plan, other: Plan) {
+pub proof fn exact_is_closest(exact: Plan, other: Plan) {
   require exact.has_whole_ticks()
   claim exact.is_as_close_as(other) and other.is_as_close_as(exact) == other.has_whole_ticks()
 

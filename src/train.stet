@@ -1,7 +1,9 @@
 // Change gears from the spindle to the plate, which turn the plate while the machinist cranks. This
 // is differential indexing.
 import ./head { Gear, Ratio, Ring, max_teeth }
-import ./job { Job }
+import ./job { Job, Parts, lowest_terms }
+
+part train_lemmas
 
 // The way that the idlers make the plate turn.
 pub type Direction = with_crank | against_crank
@@ -63,6 +65,12 @@ pub fn Train.smallest_exact_ring(self, job: Job, ratio: Ratio) -> Ring? {
   for_job = try Ring.of(job.least_factor(turns.part))
   cleared = Int(i128(job.part) * turns.part * for_job / job.whole)
   for_train = turns.whole / turns.whole.gcd(cleared)
+  prove job.comes_round(turns.part * for_job)
+  prove job.part * turns.part * for_job == cleared * job.whole
+  prove 0 < cleared <= turns.part * for_job
+  proof product_is_smallest(turns, job, for_job, cleared, for_train)
+  prove every ring: Ring { @is_exact(job, ratio, ring) == turns.fit(job, ring) }
+
   Ring.of(for_job * for_train)
 }
 
