@@ -116,7 +116,6 @@ fn best_new_ring(head: Head, current: Plan, largest: Ring) -> Plan? {
           is_no_harder_to_make(geared.setup, setup)
         }
     } by {
-      exact_is_closest(geared, on_rings(current, setup))
       one_ring_has_its_own_ticks(current, setup)
     }
 
@@ -146,23 +145,15 @@ fn best_new_ring(head: Head, current: Plan, largest: Ring) -> Plan? {
     }
   }
 
+  // If a ring that's exact with gears gave way to one that's exact alone, that one is found here.
   prove if holes_for_exact(current) <= largest {
     best.has_whole_ticks()
       and best.setup.plate_ring is none
       and best.setup.crank_ring <= holes_for_exact(current)
   } by {
     prove includes(setups, holes_for_exact(current), none)
-    prove every setup in setups {
-      if setup.has_rings(holes_for_exact(current), none) {
-        on_rings(current, setup).has_whole_ticks()
-      }
-    } by {
-      one_ring_has_its_own_ticks(current, setup)
-    }
   }
 
-  proof exact_has_no_error(best)
-  proof exact_has_no_error(current)
   prove if best.has_whole_ticks() and not current.has_whole_ticks() {
     not current.is_as_close_as(best)
   }

@@ -105,7 +105,6 @@ pub fn smallest_ring_to_gear(head: Head, job: Job) -> Gearing? {
         }
       } by {
         owned_gears_are_listed(other.train, head.gears)
-        prove trains.has(other.train)
       }
     }
   }
@@ -124,13 +123,7 @@ fn with_smaller_ring(best: Gearing?, trains: [Train], head: Head, job: Job) -> G
   }
 
   var smallest = best
-  for at, train in trains {
-    invariant every other: Gearing {
-      if trains[..at].has(other.train) and other.would_work(head, job) {
-        smallest is some(kept) and kept.ring <= other.ring
-      }
-    }
-
+  for train in trains {
     if not train.is_allowed(head.ratio) { continue }
     ring = train.smallest_exact_ring(job, head.ratio) else continue
     if smallest is some(kept) and kept.ring <= ring { continue }

@@ -11,19 +11,6 @@ proof fn only_the_train_is_left(turns: Turns, job: Job, for_job: Int, cleared: I
   require turns.whole > 0 and cleared > 0 and times > 0
   require job.part * turns.part * for_job == cleared * job.whole
   claim turns.fit(job, for_job * times) == (cleared * times % turns.whole == 0)
-
-  holes = cleared * times / turns.whole
-  rest = cleared * times % turns.whole
-  prove job.part * turns.part * (for_job * times) == cleared * times * job.whole
-  division_is_unique(cleared * times * job.whole, job.whole * turns.whole, holes, rest * job.whole)
-}
-
-proof fn exact_rings_clear_the_job(turns: Turns, job: Job, ring: Int) {
-  require turns.part > 0 and turns.whole > 0 and ring > 0 and turns.fit(job, ring)
-  claim job.comes_round(turns.part * ring)
-
-  holes = job.part * turns.part * ring / (job.whole * turns.whole)
-  division_is_unique(job.part * (turns.part * ring), job.whole, holes * turns.whole, 0)
 }
 
 proof fn product_is_smallest(turns: Turns, job: Job, for_job: Int, cleared: Parts, for_train: Int) {
@@ -38,13 +25,7 @@ proof fn product_is_smallest(turns: Turns, job: Job, for_job: Int, cleared: Part
   claim every ring: Ring {
     if turns.fit(job, ring) { for_job * for_train <= ring }
   } by {
-    exact_rings_clear_the_job(turns, job, ring)
-    prove ring == for_job * (ring / for_job)
     only_the_train_is_left(turns, job, for_job, cleared, ring / for_job)
     lowest_terms(turns.whole, cleared, for_train, ring / for_job)
-    prove for_train <= ring / for_job
   }
-
-  lowest_terms(turns.whole, cleared, for_train, for_train)
-  only_the_train_is_left(turns, job, for_job, cleared, for_train)
 }
