@@ -34,6 +34,26 @@ test "with no back pin, equally close rings go to the smallest" {
   expect ring_worth_making(head, current, largest: 200)?.setup == Setup(2)
 }
 
+test "a ring that's exact with gears may be the largest that can be drilled" {
+  head = Head { ..head_with([[5]], ratio: 17), gears: [2, 2] }
+  better = ring_worth_making(head, solver.solve(head, Job.divisions(12)), largest: 2)
+  expect better?.setup == Setup(2) and better?.train is not none
+}
+
+test "it comes before a smaller ring that's exact with a partner" {
+  // With the plate turning once, there are 39 turns to count, so 13 drops out.
+  head = Head { ..head_with([[39]]), gears: [24, 24] }
+  current = solver.solve(head, Job.divisions(16 * 13))
+  expect ring_worth_making(head, current, largest: 16)?.setup == Setup(16)
+  expect ring_worth_making(head, current, largest: 15)?.setup == Setup(2, 39)
+}
+
+test "a ring that's exact both with gears and without is suggested without" {
+  head = Head { ..head_with([[15]]), gears: [24, 24] }
+  better = ring_worth_making(head, solver.solve(head, Job.divisions(7)), largest: 200)
+  expect better?.setup == Setup(7) and better?.train is none
+}
+
 fn with_ring(take head: Head, ring: Ring, plate: Int) -> Head {
   head.plates[plate].rings.push(ring)
   head

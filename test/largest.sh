@@ -32,6 +32,16 @@ test "$(grep -c 'Crank forward 9,877 turns + 4,240 holes' out)" = 999999
 "$PROGRAM" -r 37,39,41,43,47,49 --gears "$(seq -s , 971 1000)" 12.3456789d > out
 grep -q 'No new gear of 20 to 127 teeth would be exact.' out
 
+# Every train of 30 gears is tried with the largest new rings.
+"$PROGRAM" -r 15,16,17,18,19,20 --gears "$(seq -s , 971 1000)" --largest-ring 10000 9993 > out
+grep -q 'Ring worth making: 975 holes, with your gears. It would be exact.' out
+"$PROGRAM" -r 975 --gears "$(seq -s , 971 1000)" 9993 > out
+grep -q '^Exact' out
+
+"$PROGRAM" -r 9997,9999 --ratio 10000 --gears "$(seq -s , 971 1000)" --largest-ring 10000 \
+  100x359d59m59.123456789011s > out
+grep -q '^An exact ring would need [0-9]* holes without gears.' out
+
 # A million cuts fit on a short page, unless their moves differ.
 "$PROGRAM" -r 10000 --ratio 10000 --gears 910,980,1000,1000 --short 1000000x355d33m20s > out
 grep -q '^\[ \] Cuts 3 to 999999: ' out
