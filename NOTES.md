@@ -1,5 +1,11 @@
 # Notes
 
+## Open questions
+- A two-ring job leaves the back pin seated, and a geared page doesn't say to pull it. With
+  `-r 21,23 --gears 24,24 69 41`, the gears for the second job would then drive a plate that's held
+  still. Should a geared page begin with "Pull the back pin."? It doesn't, since the owner's example
+  pages have no such step.
+
 ## Rules that must always hold
 1. If my head can do the job exactly with my rings and gears, I'm never given an approximation. If
    one ring can, alone or with an allowed train, I'm never asked to use two. If it can alone, I'm

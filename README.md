@@ -167,20 +167,21 @@ The short page:
 - A job prints in full just when it has four cuts or fewer, or a move that would be left out differs
   from the first. An exact job of five cuts or more is always shortened.
 
-The ring worth making. Here a new ring is one of up to `--largest-ring` holes, **used without gears.**
-With your gears, a ring that it passes over may be exact, even if the page says that none gets closer.
+The ring worth making. Here a new ring is one of up to `--largest-ring` holes. It may work alone,
+beside one of yours, or with an allowed train of your gears if that's exact.
 
 - It's no larger than you can drill, and any ring that it's paired with is one that you own. With
-  `--no-back-pin`, it works alone.
-- It makes the worst error smaller, and no other new ring, alone or beside one of yours, does
-  better.
+  `--no-back-pin`, it has no partner.
+- If it goes with gears, you own them, and it's exact with them but not without.
+- It makes the worst error smaller, and no other new ring does better.
 - It's exact, or its worst error is smaller than yours when both are rounded to a tenth of a second.
   If none is suggested, no new ring is either of those.
 - It finds that no new ring "gets closer" just when none lowers the worst error at all.
-- If a new ring could be exact, the suggestion is: the smallest that's exact alone, or else the
-  smallest that's exact beside one of yours.
+- If a new ring could be exact, the suggestion is: the smallest that's exact alone or with your
+  gears, or else the smallest that's exact beside one of yours.
 - Once you've made it and listed it, on its partner's plate if it has one, the job comes out at
-  least as close as was promised. A ring with a partner needs a back pin.
+  least as close as was promised. A ring with a partner needs a back pin, and one that goes with
+  gears needs them listed.
 - The number in "An exact ring would need …" is the smallest ring that's exact by itself, even if
   that's more holes than you can drill.
 
@@ -190,12 +191,13 @@ The proofs start after the arguments are read, and stop before the numbers are p
 these are only tested:
 
 - Reading the arguments, including that a typed angle such as `12x30deg` comes to one turn.
+  So is refusing an angle with a space in it, or two different values of an option.
 - The words of every line, with the right numbers in them, and writing angles as degrees, minutes
   and seconds. That includes the summary above the checklist, its warnings and the preparation.
   Whether two cuts fall in the same place is proved, but not that the warning is then printed.
   That no line speaks of a back pin with `--no-back-pin` is only tested too. So are naming each gear
   in its place, saying which way the plate turns, and printing advice on a ring or a gear when it's
-  due.
+  due. So are saying to fit the gears or take them off, and how to number the holes.
 - That `--short` chooses the short page, and the words and numbers of its "Cuts 3 to …" line.
 - Which choice of rings counts as the easiest when several are equally close, and which new ring is
   suggested when several are equally close but not exact, or have more than one possible partner.
@@ -203,6 +205,7 @@ these are only tested:
 For those, a model machinist (src/machinist.tests) types a command, follows the printed page on a
 head with backlash, and compares it with a search of every hole and of every train
 (src/fitter.tests). Its rings have up to 49 holes, and a new one up to 200. It has up to 12 gears.
+It begins each page with any gears left on, and numbers the holes only as the page says.
 It checks a short page against the words of the full one.
 
 It isn't proved that it always gives an answer. Overflow is checked at run time, and test/largest.sh

@@ -7,7 +7,7 @@ import ./setup { Setup }
 import ./solver { closest_of_listed, exact_is_closest, includes, is_owned }
 
 pub type Advice =
-  | make(Plan)     // The plan's crank ring is worth making.
+  | make(Plan)     // The plan's crank ring is worth making, and may need the plan's gears.
   | barely_closer  // The best new ring isn't exact, and its worst error would print the same.
   | no_closer
 
