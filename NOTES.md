@@ -2,7 +2,7 @@
 
 ## Open questions
 - A two-ring job leaves the back pin seated, and a geared page doesn't say to pull it. With
-  `-r 21,23 --gears 24,24 69 41`, the gears for the second job would then drive a plate that's held
+  `-r 21,23 --gears 24,24 161 41`, the gears for the second job would then drive a plate that's held
   still. Should a geared page begin with "Pull the back pin."? It doesn't, since the owner's example
   pages have no such step.
 
