@@ -58,6 +58,8 @@ plate as it moves. If the job is still approximate, the page names the smallest 
 teeth that would make it exact, or says that none would. When you list gears, a page that doesn't use
 them has "Take off any change gears." as its first step.
 
+**On a geared page, "Unlock the plate" means freeing it from whatever holds it, a back pin included.**
+
 The ring advice counts your gears too. If a new ring would be exact, alone or with them, the smallest
 such ring is the one worth making:
 
