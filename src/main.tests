@@ -1048,6 +1048,211 @@ test "`--short` is in the help, and takes no value" with scenarios {
   })
 }
 
+test "a job whose moves differ prints in full with `--short`" with scenarios {
+  expected = """
+    7 divisions on a 40:1 head
+    Approximate, with the crank pin in the 20-hole ring.
+    The worst cut is 11'34.3" from its true place.
+    The moves differ, so that errors don't build up. Read each one.
+    Ring worth making: 7 holes. It would be exact.
+
+        [ ] Lock the plate.
+        [ ] Crank forward until the work turns, to take up the slack.
+        [ ] Go on to a hole of the 20-hole ring, and seat the crank pin. Mark that hole 0.
+    [ ] Cut 1 at 0°00'00.0"
+        [ ] Crank forward 5 turns + 14 holes, to hole 14
+    [ ] Cut 2 at 51°25'42.9" (7'42.9" short)
+        [ ] Crank forward 5 turns + 15 holes, to hole 9
+    [ ] Cut 3 at 102°51'25.7" (11'34.3" past)
+        [ ] Crank forward 5 turns + 14 holes, to hole 3
+    [ ] Cut 4 at 154°17'08.6" (3'51.4" past)
+        [ ] Crank forward 5 turns + 14 holes, to hole 17
+    [ ] Cut 5 at 205°42'51.4" (3'51.4" short)
+        [ ] Crank forward 5 turns + 14 holes, to hole 11
+    [ ] Cut 6 at 257°08'34.3" (11'34.3" short)
+        [ ] Crank forward 5 turns + 15 holes, to hole 6
+    [ ] Cut 7 at 308°34'17.1" (7'42.9" past)
+        [ ] Crank forward 5 turns + 14 holes, to hole 0
+    [ ] Check: the work has made exactly one turn, so cut 1 should line up again
+
+    """
+  with_tool(() => {
+    expect run_command("-r 20 --short 7") == CommandResult { stdout: expected }
+  })
+}
+
+test "a page warns of coarse rings, and says when not to move" with scenarios {
+  expected = """
+    5 divisions on a 1:1 head
+    Approximate, with the crank pin in the 4-hole ring.
+    The worst cut is 36°00'00.0" from its true place.
+    The moves differ, so that errors don't build up. Read each one.
+    Warning: these rings are so coarse that some cuts fall in the same place.
+    Ring worth making: 5 holes. It would be exact.
+
+        [ ] Lock the plate.
+        [ ] Crank forward until the work turns, to take up the slack.
+        [ ] Go on to a hole of the 4-hole ring, and seat the crank pin. Mark that hole 0.
+    [ ] Cut 1 at 0°00'00.0"
+        [ ] Crank forward 1 hole, to hole 1
+    [ ] Cut 2 at 72°00'00.0" (18°00'00.0" past)
+        [ ] Crank forward 1 hole, to hole 2
+    [ ] Cut 3 at 144°00'00.0" (36°00'00.0" past)
+        [ ] Don't move. No other hole is nearer.
+    [ ] Cut 4 at 216°00'00.0" (36°00'00.0" short)
+        [ ] Crank forward 1 hole, to hole 3
+    [ ] Cut 5 at 288°00'00.0" (18°00'00.0" short)
+        [ ] Crank forward 1 hole, to hole 0
+    [ ] Check: the work has made exactly one turn, so cut 1 should line up again
+
+    """
+  with_tool(() => {
+    expect run_command("-r 4 --ratio 1 5") == CommandResult { stdout: expected }
+  })
+}
+
+test "slack of over a turn is counted in turns and holes" with scenarios {
+  expected = """
+    2 cuts 5°13'02.6" apart on a 40:1 head
+    Exact, with the crank pin in the 33-hole ring and the back pin in the 23-hole ring.
+    To move the plate, pull the back pin and leave the crank pin seated.
+    Number the 33-hole ring the way that the crank goes forward, and the 23-hole ring the opposite way.
+
+        [ ] Unlock the plate, and seat the back pin in the 23-hole ring. Mark that hole 0.
+        [ ] Crank forward until the work turns, to take up the slack.
+        [ ] Go on to a hole of the 33-hole ring, and seat the crank pin. Mark that hole 0.
+    [ ] Cut 1 at 0°00'00.0"
+        [ ] Crank forward 22 holes, to hole 22
+        [ ] Plate back 1 turn + 5 holes, to hole 18
+        [ ] Plate forward 1 turn + 3 holes, to hole 21, to take up the slack
+    [ ] Cut 2 at 5°13'02.6"
+
+    """
+  with_tool(() => {
+    expect run_command("-r 23,33 --slack 400 2x69") == CommandResult { stdout: expected }
+  })
+}
+
+test "cuts at an angle may come to one turn, or go on past it" with scenarios {
+  expected = """
+    3 divisions on a 40:1 head
+    Exact, with the crank pin in the 18-hole ring.
+
+        [ ] Lock the plate.
+        [ ] Crank forward until the work turns, to take up the slack.
+        [ ] Go on to a hole of the 18-hole ring, and seat the crank pin. Mark that hole 0.
+    [ ] Cut 1 at 0°00'00.0"
+        [ ] Crank forward 13 turns + 6 holes, to hole 6
+    [ ] Cut 2 at 120°00'00.0"
+        [ ] Crank forward 13 turns + 6 holes, to hole 12
+    [ ] Cut 3 at 240°00'00.0"
+        [ ] Crank forward 13 turns + 6 holes, to hole 0
+    [ ] Check: the work has made exactly one turn, so cut 1 should line up again
+
+    4 cuts 150°30'00.0" apart on a 40:1 head
+    Exact, with the crank pin in the 18-hole ring.
+
+        [ ] Lock the plate.
+        [ ] Crank forward until the work turns, to take up the slack.
+        [ ] Go on to a hole of the 18-hole ring, and seat the crank pin. Mark that hole 0.
+    [ ] Cut 1 at 0°00'00.0"
+        [ ] Crank forward 16 turns + 13 holes, to hole 13
+    [ ] Cut 2 at 150°30'00.0"
+        [ ] Crank forward 16 turns + 13 holes, to hole 8
+    [ ] Cut 3 at 301°00'00.0"
+        [ ] Crank forward 16 turns + 13 holes, to hole 3
+    [ ] Cut 4 at 91°30'00.0"
+
+    """
+  with_tool(() => {
+    expect run_command("-r 18 3x120d {quoted("4x150°30'")}") == CommandResult { stdout: expected }
+  })
+}
+
+test "a geared page after a two-ring page has no step for the back pin" with scenarios {
+  expected = """
+    2 cuts 2°14'09.7" apart on a 40:1 head
+    Exact, with the crank pin in the 23-hole ring and the back pin in the 21-hole ring.
+    To move the plate, pull the back pin and leave the crank pin seated.
+    Number the 23-hole ring the way that the crank goes forward, and the 21-hole ring the opposite way.
+
+        [ ] Take off any change gears.
+        [ ] Unlock the plate, and seat the back pin in the 21-hole ring. Mark that hole 0.
+        [ ] Crank forward until the work turns, to take up the slack.
+        [ ] Go on to a hole of the 23-hole ring, and seat the crank pin. Mark that hole 0.
+    [ ] Cut 1 at 0°00'00.0"
+        [ ] Crank forward 9 holes, to hole 9
+        [ ] Plate back 9 holes, to hole 12
+        [ ] Plate forward 6 holes, to hole 18, to take up the slack
+    [ ] Cut 2 at 2°14'09.7"
+
+    2 cuts 8°46'49.8" apart on a 40:1 head
+    Exact, with the crank pin in the 21-hole ring and change gears.
+    Gears: 24 on the spindle drives 24 on the plate's shaft.
+
+        [ ] Unlock the plate. Fit the gears, with idlers so that the plate turns against the crank.
+        [ ] Crank forward until the work and the plate both turn, to take up the slack.
+        [ ] Go on to a hole of the 21-hole ring, and seat the crank pin. Mark that hole 0.
+    [ ] Cut 1 at 0°00'00.0"
+        [ ] Crank forward 1 turn, to hole 0
+    [ ] Cut 2 at 8°46'49.8"
+
+    """
+  with_tool(() => {
+    expect run_command("-r 21,23 --gears 24,24 2x161 2x41") == CommandResult { stdout: expected }
+  })
+}
+
+test "with gears listed, the ring worth making may still need a partner" with scenarios {
+  expected = """
+    2 cuts 1°43'50.8" apart on a 40:1 head
+    Approximate, with the crank pin in the 39-hole ring.
+    The worst cut is 6'55.4" from its true place.
+    Ring worth making: 2 holes, on the same plate as your 39-hole ring, if you have a back pin. It would be exact.
+    Gear worth getting: 64 teeth. It would be exact.
+
+        [ ] Take off any change gears.
+        [ ] Lock the plate.
+        [ ] Crank forward until the work turns, to take up the slack.
+        [ ] Go on to a hole of the 39-hole ring, and seat the crank pin. Mark that hole 0.
+    [ ] Cut 1 at 0°00'00.0"
+        [ ] Crank forward 8 holes, to hole 8
+    [ ] Cut 2 at 1°43'50.8" (6'55.4" past)
+
+    """
+  with_tool(() => {
+    expect run_command("-r 39 --gears 24,24 --largest-ring 15 2x208")
+      == CommandResult { stdout: expected }
+  })
+}
+
+test "a second slack is refused" with scenarios {
+  with_tool(() => {
+    expect run_command("-r 18 --slack 45 36 --slack 90")
+      == refusal("--slack applies to every job, so it can't be both 45 and 90 (see --help)")
+  })
+}
+
+test "the help lists every option, with its limits and its default" with scenarios {
+  expected = """
+    usage: crank [options] JOB...
+    Finds the crank turns and hole counts that divide a circle on a dividing head.
+      JOB                divisions (57), an angle (12.5deg, 12d30m15s), or so many cuts of either (5x12d)
+      -r, --rings HOLES  the rings of one plate, such as 15,16,17. Repeat it for each plate (required) (can be repeated)
+      --gears TEETH      the teeth of each change gear, such as 24,24,28. Repeat it to add more (can be repeated)
+      --ratio N          turns of the crank for one turn of the work (1 to 10000) (40 by default)
+      --slack DEGREES    how far a backward move overshoots, in degrees of the crank (1 to 3600000) (90 by default)
+      --largest-ring N   the most holes that you could drill in a new ring (1 to 10000) (200 by default)
+      --no-back-pin      your head has no back pin, so only use or suggest a ring that works alone
+      --short            print one line for cuts 3 to the last but one, if they repeat the move to cut 2
+      -h, --help
+
+    """
+  with_tool(() => {
+    expect run_command("--help") == CommandResult { stdout: expected }
+  })
+}
+
 // Returns the lines that a command prints, which has to succeed.
 fn page_for(arguments: Str) -> List<Text> {
   outcome = run_command(arguments)
