@@ -1,4 +1,5 @@
-// Chooses the change gears for a job, and finds one worth getting if those that are owned won't do.
+// Chooses the change gears for a job. If those that are owned won't do, it finds the smallest new
+// ring that they'd be exact on, and a gear worth getting.
 import ./head { Gear, Head, Ratio, Ring }
 import ./job { Job }
 import ./train { Stud, Train }
@@ -14,10 +15,7 @@ pub data Gearing { train: Train, ring: Ring }
 
 // Whether this head can be set up that way, and the job is then exact.
 pub spec fn Gearing.works(self, head: Head, job: Job) -> Bool {
-  @train.is_owned(head.gears)
-    and head.has_ring(@ring)
-    and @train.is_allowed(head.ratio)
-    and @train.is_exact(job, head.ratio, @ring)
+  head.has_ring(@ring) and @would_work(head, job)
 }
 
 // The same, if the head had that ring.
@@ -33,25 +31,12 @@ pub fn best_gearing(head: Head, job: Job) -> Gearing? {
   // No train that works is missed, and none is better.
   claim every other: Gearing {
     if other.works(head, job) { result is some(best) and best.is_preferred_to(other) }
-  }
-
-  sizes = gear_sizes(head)
-  exact = exact_gearings(head, job, spindles: sizes, shafts: sizes)
-  var best: Gearing? = none
-  for at, gearing in exact {
-    invariant every other in exact[..at] { best is some(kept) and kept.is_preferred_to(other) }
-
-    if gearing.is_as_good_as(best else gearing) { best = gearing }
-  }
-
-  prove every other: Gearing {
-    if other.works(head, job) { best is some(kept) and kept.is_preferred_to(other) }
   } by {
     owned_gears_are_listed(other.train, head.gears)
-    prove covers(exact, other)
   }
 
-  best
+  search = Search(:best_on_owned_ring, head, job)
+  search.best_between(spindles: search.sizes, shafts: search.sizes)
 }
 
 // Two gears beat four. Then come the smallest g, with the crank, the smallest ring and the smallest
@@ -86,51 +71,8 @@ pub fn smallest_ring_to_gear(head: Head, job: Job) -> Gearing? {
     owned_gears_are_listed(other.train, head.gears)
   }
 
-  sizes = gear_sizes(head)
-  var best: Gearing? = none
-  for done, spindle in sizes {
-    invariant beats_all(best, head, job, sizes[..done], sizes)
-
-    for at, shaft in sizes {
-      invariant beats_all(best, head, job, sizes[..done], sizes)
-      invariant beats_all(best, head, job, [spindle], sizes[..at])
-
-      trains = trains_between(spindle, shaft, sizes)
-      best = with_smaller_ring(best, trains, head, job)
-      prove every other: Gearing {
-        if other.would_work(head, job)
-            and other.train.spindle == spindle
-            and other.train.shaft == shaft {
-          best is some(kept) and kept.ring <= other.ring
-        }
-      } by {
-        owned_gears_are_listed(other.train, head.gears)
-      }
-    }
-  }
-
-  best
-}
-
-// Returns `best`, unless one of these trains would work on a smaller ring.
-fn with_smaller_ring(best: Gearing?, trains: [Train], head: Head, job: Job) -> Gearing? {
-  claim result == best or (result is some(kept) and kept.would_work(head, job))
-  claim if best is some(other) { result is some(kept) and kept.ring <= other.ring }
-  claim every other: Gearing {
-    if trains.has(other.train) and other.would_work(head, job) {
-      result is some(kept) and kept.ring <= other.ring
-    }
-  }
-
-  var smallest = best
-  for train in trains {
-    if not train.is_allowed(head.ratio) { continue }
-    ring = train.smallest_exact_ring(job, head.ratio) else continue
-    if smallest is some(kept) and kept.ring <= ring { continue }
-    if train.is_made_from(head.gears) { smallest = Gearing { train, ring } }
-  }
-
-  smallest
+  search = Search(:smallest_possible_ring, head, job)
+  search.best_between(spindles: search.sizes, shafts: search.sizes)
 }
 
 // The smallest new gear that makes an exact train, for a job that has none now.
@@ -174,10 +116,9 @@ fn is_in_exact_train(gear: Gear, head: Head, job: Job) -> Bool {
     owned_gears_are_listed(other.train, head.gears)
   }
 
-  sizes = gear_sizes(head)
-  on_spindle = exact_gearings(head, job, spindles: [gear], shafts: sizes)
-  on_shaft = exact_gearings(head, job, spindles: sizes, shafts: [gear])
-  not (on_spindle.is_empty() and on_shaft.is_empty())
+  search = Search(:best_on_owned_ring, head, job)
+  search.best_between(spindles: [gear], shafts: search.sizes) is not none
+    or search.best_between(spindles: search.sizes, shafts: [gear]) is not none
 }
 
 fn Gearing.is_as_good_as(self, other: Gearing) -> Bool {
@@ -208,53 +149,140 @@ fn Gearing.rank_beside(self, other: Gearing) -> Rank {
   }
 }
 
-// Each exact train that begins with one of `spindles` and ends with one of `shafts`, on its
-// smallest ring.
-fn exact_gearings(head: Head, job: Job, spindles: [Gear], shafts: [Gear]) -> List<Gearing> {
-  claim every gearing in result { gearing.works(head, job) }
-  claim covers_all(result, head, job, spindles, shafts)
+// What a search through the head's trains looks for.
+type Goal = best_on_owned_ring | smallest_possible_ring
 
-  finder = RingFinder(head, job)
-  sizes = gear_sizes(head)
-  var found = List<Gearing>()
-  for spindle in spindles {
+type Search {
+  goal: Goal,
+  head: Head,
+  job: Job,
+  sizes: List<Gear>,   // Each size of gear that's owned, once.
+  rings: List<Ring>,   // The owned rings, smallest first.
+  factors: List<Int>,  // On those, one of these divides the top of an exact train's counted turns.
+}
+  claim every gear in @head.gears { @sizes.has(gear) }
+  claim every ring: Ring { @rings.has(ring) == @head.has_ring(ring) }
+  claim @rings.is_sorted()
+  claim every ring in @rings { @factors.has(@job.least_factor(ring)) }
+
+fn Search.new(goal: Goal, head: Head, job: Job) -> Search {
+  claim result.goal == goal and result.head == head and result.job == job
+
+  rings = head.plates.flat_map(plate => plate.rings).sorted()
+  var factors = List<Int>()
+  for ring in rings { factors.push_unique(job.least_factor(ring)) }
+  Search { goal, head, job, sizes: Set.of(head.gears).keys(), rings, factors }
+}
+
+spec fn Search.accepts(self, gearing: Gearing) -> Bool {
+  match @goal {
+    :best_on_owned_ring => gearing.works(@head, @job)
+    :smallest_possible_ring => gearing.would_work(@head, @job)
+  }
+}
+
+// Whether `best` serves the goal at least as well as the other gearing does.
+spec fn Search.is_as_good(self, best: Gearing?, other: Gearing) -> Bool {
+  kept = best else return false
+  match @goal {
+    :best_on_owned_ring => kept.is_preferred_to(other)
+    :smallest_possible_ring => kept.ring <= other.ring
+  }
+}
+
+// The best gearing whose train begins with one of `spindles` and ends with one of `shafts`.
+fn Search.best_between(self, spindles: [Gear], shafts: [Gear]) -> Gearing? {
+  claim if result is some(best) { @accepts(best) }
+  claim @beats_all(result, spindles, shafts)
+
+  studs = possible_studs(@sizes)
+  var best: Gearing? = none
+  for done, spindle in spindles {
+    invariant @beats_all(best, spindles[..done], shafts)
+
     for at, shaft in shafts {
-      invariant covers_all(found, head, job, [spindle], shafts[..at])
+      invariant @beats_all(best, spindles[..done], shafts)
+      invariant @beats_all(best, [spindle], shafts[..at])
 
-      trains = trains_between(spindle, shaft, sizes)
-      exact = finder.exact_among(trains, head.gears)
+      trains = trains_between(spindle, shaft, studs)
+      best = @improve(best, trains)
       prove every other: Gearing {
-        if other.works(head, job)
-            and other.train.spindle == spindle
-            and other.train.shaft == shaft {
-          covers(exact, other)
+        if @accepts(other) and other.train.spindle == spindle and other.train.shaft == shaft {
+          @is_as_good(best, other)
         }
       } by {
-        owned_gears_are_listed(other.train, head.gears)
-        prove trains.has(other.train) and finder.rings.has(other.ring)
+        owned_gears_are_listed(other.train, @head.gears)
+        prove trains.has(other.train)
       }
-
-      found += exact
     }
   }
 
-  found
+  best
 }
 
-fn gear_sizes(head: Head) -> List<Gear> {
-  claim every gear in head.gears { result.has(gear) }
+// Returns `so_far`, unless one of these trains does better.
+fn Search.improve(self, so_far: Gearing?, trains: [Train]) -> Gearing? {
+  claim result == so_far or (result is some(best) and @accepts(best))
+  claim every other: Gearing {
+    if @is_as_good(so_far, other) or (trains.has(other.train) and @accepts(other)) {
+      @is_as_good(result, other)
+    }
+  }
 
-  Set.of(head.gears).keys()
+  var best = so_far
+  for train in trains {
+    if not train.is_allowed(@head.ratio) { continue }
+    found = Gearing { train, ring: @ring_for(train) else continue }
+    if best is some(kept) and @would_keep(kept, found) { continue }
+
+    // This is the slowest test, so it comes last.
+    if train.is_made_from(@head.gears) { best = found }
+  }
+
+  best
 }
 
-fn trains_between(spindle: Gear, shaft: Gear, sizes: [Gear]) -> List<Train> {
+fn Search.would_keep(self, kept: Gearing, found: Gearing) -> Bool {
+  claim result == @is_as_good(kept, found)
+
+  match @goal {
+    :best_on_owned_ring => kept.is_as_good_as(found)
+    :smallest_possible_ring => kept.ring <= found.ring
+  }
+}
+
+fn Search.ring_for(self, train: Train) -> Ring? {
+  require train.is_allowed(@head.ratio)
+
+  match @goal {
+    :best_on_owned_ring => @smallest_owned_ring(train)
+    :smallest_possible_ring => train.smallest_possible_ring(@job, @head.ratio)
+  }
+}
+
+// The smallest owned ring on which the train is exact, if there is one.
+fn Search.smallest_owned_ring(self, train: Train) -> Ring? {
+  require train.is_allowed(@head.ratio)
+  claim if result is some(ring) { @rings.has(ring) and train.is_exact(@job, @head.ratio, ring) }
+  claim every ring in @rings {
+    if train.is_exact(@job, @head.ratio, ring) { result is some(smallest) and smallest <= ring }
+  } by {
+    exact_trains_have_the_factor(train, @job, @head.ratio, ring)
+  }
+
+  // There can be millions of trains, so this rules most of them out without trying each ring.
+  turns = train.counted_turns(@head.ratio)
+  if not @factors.any(factor => turns.part % factor == 0) { return none }
+  @rings.first_where(ring => train.is_exact(@job, @head.ratio, ring))
+}
+
+fn trains_between(spindle: Gear, shaft: Gear, studs: [Stud?]) -> List<Train> {
   claim every train: Train {
-    if train.spindle == spindle and train.shaft == shaft and has_stud_from(train.stud, sizes) {
+    if train.spindle == spindle and train.shaft == shaft and studs.has(train.stud) {
       result.has(train)
     }
   }
 
-  studs = possible_studs(sizes)
   studs.map(stud => Train { spindle, stud, shaft, direction: :with_crank })
     + studs.map(stud => Train { spindle, stud, shaft, direction: :against_crank })
 }
@@ -270,62 +298,4 @@ fn possible_studs(sizes: [Gear]) -> List<Stud?> {
   }
 
   studs
-}
-
-// There can be millions of trains, so this rules most of them out without trying each ring.
-type RingFinder {
-  job: Job,
-  ratio: Ratio,
-  rings: List<Ring>,   // Smallest first.
-  factors: List<Int>,  // One of these divides the numerator of an exact train's counted turns.
-}
-  claim @rings.is_sorted()
-  claim every ring in @rings { @factors.has(@job.least_factor(ring)) }
-
-fn RingFinder.new(head: Head, job: Job) -> RingFinder {
-  claim result.job == job and result.ratio == head.ratio
-  claim every ring: Ring { result.rings.has(ring) == head.has_ring(ring) }
-
-  rings = head.plates.flat_map(plate => plate.rings).sorted()
-  var factors = List<Int>()
-  for ring in rings { factors.push_unique(job.least_factor(ring)) }
-  RingFinder { job, ratio: head.ratio, rings, factors }
-}
-
-fn RingFinder.exact_among(self, trains: [Train], gears: [Gear]) -> List<Gearing> {
-  claim every gearing in result {
-    @suits(gearing.train, gearing.ring) and gearing.train.is_owned(gears)
-  }
-
-  claim every train in trains, ring in @rings {
-    if @suits(train, ring) and train.is_owned(gears) { covers(result, Gearing { train, ring }) }
-  }
-
-  var found = List<Gearing>()
-  for train in trains {
-    ring = @smallest_ring(train) else continue
-    if train.is_made_from(gears) { found.push(Gearing { train, ring }) }
-  }
-
-  found
-}
-
-spec fn RingFinder.suits(self, train: Train, ring: Ring) -> Bool {
-  @rings.has(ring) and train.is_allowed(@ratio) and train.is_exact(@job, @ratio, ring)
-}
-
-// Returns none if the train isn't allowed, or isn't exact on any ring.
-fn RingFinder.smallest_ring(self, train: Train) -> Ring? {
-  claim if result is some(ring) { @suits(train, ring) }
-  claim every ring in @rings {
-    if @suits(train, ring) { result is some(smallest) and smallest <= ring }
-  } by {
-    exact_trains_have_the_factor(train, @job, @ratio, ring)
-  }
-
-  if not train.is_allowed(@ratio) { return none }
-
-  turns = train.counted_turns(@ratio)
-  if not @factors.any(factor => turns.part % factor == 0) { return none }
-  @rings.first_where(ring => train.is_exact(@job, @ratio, ring))
 }

@@ -1,33 +1,12 @@
 // The steps of the proofs in gearing.stet.
 part of gearing
 
-// Whether the same train is listed, on a ring that's no larger.
-spec fn covers(listed: [Gearing], other: Gearing) -> Bool {
-  any gearing in listed { gearing.train == other.train and gearing.ring <= other.ring }
-}
-
-// Whether that's so of every train that works, and has such a gear at each end.
-spec fn covers_all(
-  listed: [Gearing],
-  head: Head,
-  job: Job,
-  spindles: [Gear],
-  shafts: [Gear],
-) -> Bool {
+// Whether no train with such a gear at each end serves the goal better.
+spec fn Search.beats_all(self, best: Gearing?, spindles: [Gear], shafts: [Gear]) -> Bool {
   every other: Gearing {
     train = other.train
-    if other.works(head, job) and spindles.has(train.spindle) and shafts.has(train.shaft) {
-      covers(listed, other)
-    }
-  }
-}
-
-// Whether no train with such a gear at each end would work on a smaller ring.
-spec fn beats_all(best: Gearing?, head: Head, job: Job, spindles: [Gear], shafts: [Gear]) -> Bool {
-  every other: Gearing {
-    train = other.train
-    if other.would_work(head, job) and spindles.has(train.spindle) and shafts.has(train.shaft) {
-      best is some(kept) and kept.ring <= other.ring
+    if @accepts(other) and spindles.has(train.spindle) and shafts.has(train.shaft) {
+      @is_as_good(best, other)
     }
   }
 }

@@ -52,8 +52,8 @@ pub fn Train.is_exact(self, job: Job, ratio: Ratio, ring: Ring) -> Bool {
   i128(job.part) * turns.part * ring % (i128(job.whole) * turns.whole) == 0
 }
 
-// The smallest ring on which the job is exact, or none if that would have too many holes.
-pub fn Train.smallest_exact_ring(self, job: Job, ratio: Ratio) -> Ring? {
+// The smallest ring, owned or not, on which the job is exact. It may need too many holes to exist.
+pub fn Train.smallest_possible_ring(self, job: Job, ratio: Ratio) -> Ring? {
   require @is_allowed(ratio)
   claim if result is some(ring) { @is_exact(job, ratio, ring) }
   claim every ring: Ring {
@@ -139,14 +139,14 @@ test "a plate that turns with the crank leaves fewer turns to count" {
     == Turns { part: 1016, whole: 24 }
 }
 
-test "the smallest exact ring is the first that trying every size finds" {
+test "the smallest possible ring is the first that trying every size finds" {
   train = Train { spindle: each(4, 9, 10), shaft: each(1, 6, 8), direction: each(Direction.all) }
   for whole in 2..=48 {
     for part in 1..whole {
       job = Job { cuts: 2, part, whole }
       var ring: Ring = 1
       while not train.is_exact(job, 40, ring) { ring += 1 }
-      expect train.smallest_exact_ring(job, 40) == ring
+      expect train.smallest_possible_ring(job, 40) == ring
     }
   }
 }

@@ -1,4 +1,4 @@
-// The number theory behind `Train.smallest_exact_ring`.
+// The number theory behind `Train.smallest_possible_ring`.
 part of train
 
 // Whether the cuts are a whole number of holes apart, when these turns make one turn of the work.
