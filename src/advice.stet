@@ -4,7 +4,9 @@ import ./gearing { Gearing, smallest_ring_to_gear }
 import ./head { Head, Ring }
 import ./plan { Plan, exact_has_no_error, same_rings_same_error }
 import ./setup { Setup }
-import ./solver { closest_of_listed, exact_is_closest, includes, is_owned }
+import ./solver { closest_of_listed, exact_is_closest, exact_or_closest, is_owned }
+
+part advice_lemmas
 
 pub type Advice =
   | make(Plan)     // The plan's crank ring is worth making, and may need the plan's gears.
@@ -59,7 +61,8 @@ pub fn advise(head: Head, current: Plan, largest: Ring) -> Advice {
 }
 
 // Returns the best plan that one new ring allows, or none if that's no closer than `current`. Its
-// crank ring is the new one. Its plate ring, if any, is an owned ring to drill the new one beside.
+// crank ring is the new one. That's exact by itself or with the head's gears if any ring can be.
+// Otherwise it has no gears, and its plate ring, if any, is an owned ring to drill it beside.
 fn best_new_ring(head: Head, current: Plan, largest: Ring) -> Plan? {
   require current.ratio == head.ratio
   claim if result is some(better) {
@@ -68,9 +71,6 @@ fn best_new_ring(head: Head, current: Plan, largest: Ring) -> Plan? {
       and can_be_made(better.setup, head, largest)
       and not current.is_as_close_as(better)
   }
-
-  // Without a back pin, the new ring works alone.
-  claim if result is some(better) { head.has_back_pin or better.setup.plate_ring is none }
 
   // No new ring does better than the one that's found, or than `current` if none is.
   claim every setup: Setup {
@@ -108,27 +108,65 @@ fn best_new_ring(head: Head, current: Plan, largest: Ring) -> Plan? {
     train.is_owned(head.gears) and not is_exact_alone(current, better.setup.crank_ring)
   }
 
-  if not current.is_exact() and geared_new_ring(head, current, largest) is some(geared) {
-    proof exact_is_closest(geared, current)
-    prove every setup: Setup {
-      geared.is_as_close_as(on_rings(current, setup))
-        and if on_rings(current, setup).has_whole_ticks() {
-          is_no_harder_to_make(geared.setup, setup)
-        }
-    } by {
-      one_ring_has_its_own_ticks(current, setup)
-    }
-
-    return geared
+  if not current.is_exact() and exact_single_ring(head, current, largest) is some(exact) {
+    proof exact_single_ring_is_best(exact, current)
+    return exact
   }
 
-  setups = new_setups(head, largest)
-  plans = setups.map(setup => on_rings(current, setup))
-  best = first_closest(plans)
+  best = closest_ungeared(head, current, largest)
+  proof if best.has_whole_ticks() { exact_is_closest(best, current) }
+  if best.worst_error().is_less_than(current.worst_error()) { best } else { none }
+}
+
+// The smallest new ring that's exact with no partner. It only has gears if it needs them.
+fn exact_single_ring(head: Head, current: Plan, largest: Ring) -> Plan? {
+  claim if result is some(exact) {
+    exact.job == current.job
+      and exact.ratio == current.ratio
+      and exact.has_whole_ticks()
+      and exact.setup.plate_ring is none
+      and exact.setup.crank_ring <= min(largest, holes_for_exact(current))
+      and if exact.train is some(train) {
+        train.is_owned(head.gears) and exact.setup.crank_ring < holes_for_exact(current)
+      }
+  }
+
+  claim if holes_for_exact(current) <= largest { result is not none }
+  claim every gearing: Gearing {
+    if gearing.ring <= largest and gearing.would_work(head, current.job) {
+      result is some(exact) and exact.setup.crank_ring <= gearing.ring
+    }
+  }
+
+  alone = holes_for_exact(current)
+  if smallest_ring_to_gear(head, current.job) is some(geared)
+      and geared.ring <= largest
+      and geared.ring < alone {
+    return Plan { ..current, setup: Setup(geared.ring), train: geared.train }
+  }
+
+  if alone <= largest { on_rings(current, Setup(alone)) } else { none }
+}
+
+// The new ring that gets closest without gears, alone or beside an owned ring. It may be exact.
+fn closest_ungeared(head: Head, current: Plan, largest: Ring) -> Plan {
+  claim result == on_rings(current, result.setup) and can_be_made(result.setup, head, largest)
+  claim every setup: Setup {
+    if can_be_made(setup, head, largest) { result.is_as_close_as(on_rings(current, setup)) }
+  }
+
+  claim every setup: Setup {
+    if can_be_made(setup, head, largest) and on_rings(current, setup).has_whole_ticks() {
+      result.has_whole_ticks() and is_no_harder_to_make(result.setup, setup)
+    }
+  }
+
+  plans = ungeared_plans(head, current, largest)
+  best = easiest_to_make(exact_or_closest(plans))
   prove every setup: Setup {
     if can_be_made(setup, head, largest) { best.is_as_close_as(on_rings(current, setup)) }
   } by {
-    prove includes(setups, setup.crank_ring, setup.plate_ring)
+    prove has_plan_on(plans, setup.crank_ring, setup.plate_ring)
     closest_of_listed(best, plans, on_rings(current, setup))
   }
 
@@ -145,50 +183,17 @@ fn best_new_ring(head: Head, current: Plan, largest: Ring) -> Plan? {
     }
   }
 
-  // If a ring that's exact with gears gave way to one that's exact alone, that one is found here.
-  prove if holes_for_exact(current) <= largest {
-    best.has_whole_ticks()
-      and best.setup.plate_ring is none
-      and best.setup.crank_ring <= holes_for_exact(current)
-  } by {
-    prove includes(setups, holes_for_exact(current), none)
-  }
-
-  prove if best.has_whole_ticks() and not current.has_whole_ticks() {
-    not current.is_as_close_as(best)
-  }
-
-  if best.worst_error().is_less_than(current.worst_error()) { best } else { none }
+  best
 }
 
-// The smallest new ring that's exact with gears, unless one as small is exact without them.
-fn geared_new_ring(head: Head, current: Plan, largest: Ring) -> Plan? {
-  claim if result is some(geared) {
-    ring = geared.setup.crank_ring
-    geared.job == current.job
-      and geared.ratio == current.ratio
-      and geared.has_whole_ticks()
-      and geared.train is some(train)
-      and train.is_owned(head.gears)
-      and ring <= largest
-      and ring < holes_for_exact(current)
-  }
+// A ring that works alone comes first, then the smallest, and then the smallest partner.
+fn easiest_to_make(plans: [Plan]) -> Plan {
+  claim plans.has(result)
+  claim every plan in plans { is_no_harder_to_make(result.setup, plan.setup) }
 
-  claim every gearing: Gearing {
-    if gearing.ring <= largest and gearing.would_work(head, current.job) {
-      (result?.setup.crank_ring else holes_for_exact(current)) <= gearing.ring
-    }
-  }
-
-  found = try smallest_ring_to_gear(head, current.job)
-  if found.ring > largest or found.ring >= holes_for_exact(current) { return none }
-  Plan { ..current, setup: Setup(found.ring), train: found.train }
-}
-
-proof fn one_ring_has_its_own_ticks(plan: Plan, setup: Setup) {
-  claim if setup.plate_ring is none {
-    on_rings(plan, setup).has_whole_ticks() == is_exact_alone(plan, setup.crank_ring)
-  }
+  plans.min_by(plan => {
+    (plan.setup.plate_ring is not none, plan.setup.crank_ring, plan.setup.plate_stops())
+  }) else panic("a ring of one hole can always be made")
 }
 
 // The same job on other rings, without gears.
@@ -198,90 +203,49 @@ fn on_rings(plan: Plan, setup: Setup) -> Plan {
   Plan { job: plan.job, ratio: plan.ratio, setup }
 }
 
-// Once the ring is made, on any plate that has its partner, the job comes out as well as promised.
-pub proof fn promise_is_kept(better: Plan, later: Head) {
-  require later.ratio == better.ratio and is_owned(better.setup, later)
-  require if better.train is some(train) { train.is_owned(later.gears) }
-  claim if solver.solve(later, better.job) returns plan {
-    plan.is_as_close_as(better) and if better.has_whole_ticks() { plan.has_whole_ticks() }
+// A plan for each new ring alone, and with a back pin, for each one beside each owned ring.
+fn ungeared_plans(head: Head, current: Plan, largest: Ring) -> List<Plan> {
+  claim every plan in result {
+    plan == on_rings(current, plan.setup) and can_be_made(plan.setup, head, largest)
   }
 
-  exact_has_no_error(better)
-  if solver.solve(later, better.job) returns plan { exact_has_no_error(plan) }
-}
-
-// The first plan that's exact, or else the first of the closest.
-fn first_closest(plans: [Plan]) -> Plan {
-  proved require is_in_order(plans.map(plan => plan.setup))
-  claim plans.has(result)
-  claim every plan in plans { result.is_as_close_as(plan) }
-  claim every plan in plans {
-    if plan.has_whole_ticks() {
-      result.has_whole_ticks() and is_no_harder_to_make(result.setup, plan.setup)
+  claim every ring in 1..=largest { has_plan_on(result, ring, none) }
+  claim every ring in 1..=largest, partner: Ring {
+    if head.has_back_pin and head.has_ring(partner) and partner != ring {
+      has_plan_on(result, ring, partner)
     }
   }
 
-  prove every plan in plans {
-    plan.worst_error().part >= 0 and plan.has_whole_ticks() == (plan.worst_error().part == 0)
-  } by {
-    exact_has_no_error(plan)
+  partners = if head.has_back_pin { head.plates.flat_map(plate => plate.rings) } else { [] }
+  prove every partner: Ring {
+    partners.has(partner) == (head.has_back_pin and head.has_ring(partner))
   }
 
-  plans.first_where(plan => plan.is_exact()) else solver.closest(plans)[0]
-}
-
-// These are in order of preference: rings that work alone come first, and small ones before large.
-fn new_setups(head: Head, largest: Ring) -> List<Setup> {
-  claim every setup in result { can_be_made(setup, head, largest) }
-  claim every ring in 1..=largest { includes(result, ring, none) }
-  claim every ring in 1..=largest, plate in head.plates, partner in plate.rings {
-    if head.has_back_pin and partner != ring { includes(result, ring, partner) }
-  }
-
-  claim is_in_order(result)
-
-  owned = head.plates.flat_map(plate => plate.rings).sorted()
-  prove every plate in head.plates, partner in plate.rings { owned.has(partner) }
-
-  var setups = List<Setup>()
+  var plans = List<Plan>()
+  plans.reserve(largest * (1 + partners.size))
+  for ring in 1..=largest { plans.push(on_rings(current, Setup(ring))) }
   for ring in 1..=largest {
-    invariant every setup in setups { setup.plate_ring is none and setup.crank_ring < ring }
-
-    setups.push(Setup(ring))
-  }
-
-  if not head.has_back_pin { return setups }
-
-  for ring in 1..=largest {
-    invariant every setup in setups { setup.plate_ring is none or setup.crank_ring < ring }
-
-    for at, partner in owned {
-      invariant is_in_order(setups)
-
-      invariant every other in owned[..at] {
-        if other != ring { includes(setups, ring, other) }
+    for at, partner in partners {
+      invariant every other in partners[..at] {
+        if other != ring { has_plan_on(plans, ring, other) }
       }
 
-      if partner != ring { setups.push(Setup(ring, partner)) }
+      if partner != ring { plans.push(on_rings(current, Setup(ring, partner))) }
     }
   }
 
-  setups
+  plans
 }
 
 // Whether the cuts are a whole number of holes apart on such a ring.
-spec fn is_exact_alone(plan: Plan, holes: Int) -> Bool {
-  plan.job.part * plan.ratio * holes % plan.job.whole == 0
-}
+spec fn is_exact_alone(plan: Plan, holes: Int) -> Bool { plan.job.comes_round(plan.ratio * holes) }
 
 // Whether the crank's ring can be drilled, and the plate's ring, if any, is another that's owned
 // and has a back pin to go in it.
 spec fn can_be_made(setup: Setup, head: Head, largest: Ring) -> Bool {
   setup.crank_ring <= largest
     and if setup.plate_ring is some(partner) {
-      head.has_back_pin
-        and partner != setup.crank_ring
-        and any plate in head.plates { plate.rings.has(partner) }
+      head.has_back_pin and partner != setup.crank_ring and head.has_ring(partner)
     }
 }
 
@@ -304,10 +268,4 @@ pub fn holes_for_exact(plan: Plan) -> Int {
   claim every holes in 1..result { not is_exact_alone(plan, holes) }
 
   plan.job.least_factor(plan.ratio)
-}
-
-spec fn is_in_order(setups: [Setup]) -> Bool {
-  every first in 0..setups.size, later in first..setups.size {
-    is_no_harder_to_make(setups[first], setups[later])
-  }
 }

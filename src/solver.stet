@@ -162,14 +162,7 @@ fn preferred(plans: [Plan], slack: Slack) -> Plan {
     }
   }
 
-  prove every plan in plans {
-    plan.worst_error().part >= 0 and plan.has_whole_ticks() == (plan.worst_error().part == 0)
-  } by {
-    exact_has_no_error(plan)
-  }
-
-  exact = plans.filter(plan => plan.is_exact())
-  best = if exact.is_empty() { closest(plans) } else { exact }
+  best = exact_or_closest(plans)
   on_one_ring = best.filter(plan => plan.setup.plate_ring is none)
   easiest(if on_one_ring.is_empty() { best } else { on_one_ring }, slack)
 }
@@ -208,8 +201,32 @@ fn owned_setups(head: Head) -> List<Setup> {
   setups
 }
 
+// Returns the plans that are exact, or else the closest. Exactness is much quicker to test.
+pub fn exact_or_closest(plans: [Plan]) -> List<Plan> {
+  require not plans.is_empty()
+  claim not result.is_empty()
+  claim every kept in result { plans.has(kept) }
+  claim every kept in result, plan in plans { kept.is_as_close_as(plan) }
+  claim every kept in result, plan in plans {
+    if plan.is_as_close_as(kept) { result.has(plan) }
+  }
+
+  claim every kept in result, plan in plans {
+    if plan.has_whole_ticks() { kept.has_whole_ticks() and result.has(plan) }
+  }
+
+  prove every plan in plans {
+    plan.worst_error().part >= 0 and plan.has_whole_ticks() == (plan.worst_error().part == 0)
+  } by {
+    exact_has_no_error(plan)
+  }
+
+  exact = plans.filter(plan => plan.is_exact())
+  if exact.is_empty() { closest(plans) } else { exact }
+}
+
 // Returns the plans that share the smallest worst error.
-pub fn closest(plans: [Plan]) -> List<Plan> {
+fn closest(plans: [Plan]) -> List<Plan> {
   require not plans.is_empty()
   claim not result.is_empty()
   claim every plan in result { plans.has(plan) }
