@@ -36,6 +36,22 @@ test "a second ratio is refused" with scenarios {
   })
 }
 
+// The long names of the options that a record has, in the order of its help.
+fn options_in<T: cli.Cli + Owned>() -> List<Text> {
+  _ = cli.parse<T>("crank", ["--help"]) catch e {
+    return e.help.filter_map(line => {
+      "{line}".words().first_where(word => word.starts_with("--")).map(name => "{name}")
+    })
+  }
+
+  panic("asking for help stops the reading")
+}
+
+test "both readings of the command line have the same options" {
+  expect options_in<LastValues>().has("--ratio")
+  expect options_in<LastValues>() == options_in<AllValues>()
+}
+
 test "no option in the help has a value ignored" with scenarios {
   with_tool(() => {
     var tried = 0
