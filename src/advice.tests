@@ -16,12 +16,12 @@ test "the smallest ring that's exact alone comes first" {
   expect advice_for(125, largest: 200)?.setup == Setup(25)
 }
 
-test "if that's too large, a smaller one can be paired with an owned ring" {
+test "if the ring that's exact alone is too large, a smaller one can be paired with an owned ring" {
   expect advice_for(7 * 53, largest: 371)?.setup == Setup(371)
   expect advice_for(7 * 53, largest: 370)?.setup == Setup(53, 21)
 }
 
-test "if none is exact, the closest is suggested" {
+test "if no new ring is exact, the closest is suggested" {
   expect advice_for(251, largest: 200)?.setup == Setup(200, 49)
 }
 
@@ -40,7 +40,7 @@ test "a ring that's exact with gears may be the largest that can be drilled" {
   expect better?.setup == Setup(2) and better?.train is not none
 }
 
-test "it comes before a smaller ring that's exact with a partner" {
+test "a ring that's exact with gears comes before a smaller one that's exact with a partner" {
   // With the plate turning once, there are 39 turns to count, so 13 drops out.
   head = Head { ..head_with([[39]]), gears: [24, 24] }
   current = solver.solve(head, Job.divisions(16 * 13))
@@ -65,7 +65,10 @@ fn with_ring_made(head: Head, setup: Setup) -> Head {
   with_ring(head, setup.crank_ring, at)
 }
 
-test "with the ring made, the job comes out as promised" (shop: Shop, typed: TypedJob) {
+test "with the ring worth making drilled, the job comes out as promised" (
+  shop: Shop,
+  typed: TypedJob,
+) {
   job = typed.meaning() else return
   head = shop.head()
   better = ring_worth_making(head, solver.solve(head, job), shop.largest_ring) else return

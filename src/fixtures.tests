@@ -1,4 +1,4 @@
-// Heads and jobs that several tests use.
+// Heads and gears that several tests use.
 import ./head { Gear, Head, Plate, Ratio, Ring }
 
 pub fn head_with(plates: List<List<Ring>>, ratio: Ratio = 40) -> Head {

@@ -5,7 +5,22 @@ import ./job { Job }
 import ./machinist
 import ./typing { GearedShop, Shop, Spelling, TypedJob, job_shapes }
 
+// The Brown & Sharpe plates and the standard gears, as they're typed.
+const two_plates = "-r 15,16,17,18,19,20 -r 21,23,27,29,31,33"
+const three_plates = "{two_plates} -r 37,39,41,43,47,49"
+const twelve_gears = "--gears 24,24,28,32,40,44,48,56,64,72,86,100"
+
 fn with_tool(scene: fn()) { scenarios.run(main, autostart: false, scene) }
+
+// Returns the lines that a command prints, which has to succeed.
+fn page_for(arguments: Str) -> List<Text> {
+  outcome = run_command(arguments)
+  expect outcome.exit_code == 0 and outcome.stderr == ""
+  outcome.stdout.lines().map(line => "{line}")
+}
+
+// Quotes a word, so that the signs for minutes and seconds reach the program.
+fn quoted(word: Str) -> Text { "'" + word.replace("'", `'"'"'`) + "'" }
 
 fn refusal(message: Str) -> CommandResult {
   CommandResult { exit_code: 2, stderr: "crank: {message}\n" }
@@ -20,7 +35,7 @@ test "a bad argument is named, and nothing else is printed" with scenarios {
   })
 }
 
-test "it needs rings, a job and a real ratio" with scenarios {
+test "a command with no rings, no job or a ratio of 0 is refused" with scenarios {
   with_tool(() => {
     for arguments in ["", "6", "-r 15", "-r 15 6 --ratio 0"] {
       outcome = run_command(arguments)
@@ -272,7 +287,7 @@ test "cuts that fall in the same place get a warning" with scenarios {
   })
 }
 
-test "so do cuts that come round onto an earlier one" with scenarios {
+test "cuts that come round onto an earlier one get a warning" with scenarios {
   word = each("359.9d", "3x179.9d", "13x29.99d")
   with_tool(() => {
     expect run_command("-r 15 {word}").stdout.contains("Warning: these rings are so coarse")
@@ -364,8 +379,7 @@ test "with no back pin, a job that needs two rings is approximate" with scenario
 
     """
   with_tool(() => {
-    expect run_command("-r 15,16,17,18,19,20 -r 21,23,27,29,31,33 --no-back-pin 3x69")
-      == CommandResult { stdout: expected }
+    expect run_command("{two_plates} --no-back-pin 3x69") == CommandResult { stdout: expected }
   })
 }
 
@@ -387,12 +401,11 @@ test "with no back pin, one ring can still be exact" with scenarios {
 
     """
   with_tool(() => {
-    expect run_command("-r 15,16,17,18,19,20 -r 21,23,27,29,31,33 --no-back-pin 3")
-      == CommandResult { stdout: expected }
+    expect run_command("{two_plates} --no-back-pin 3") == CommandResult { stdout: expected }
   })
 }
 
-test "with no back pin, it may be that no new ring gets closer" with scenarios {
+test "with no back pin, the page says so if no new ring gets closer" with scenarios {
   expected = """
     3 cuts 1°26'03.3" apart on a 40:1 head
     Approximate, with the crank pin in the 49-hole ring.
@@ -444,12 +457,11 @@ test "a ring whose gain is too small to print isn't suggested" with scenarios {
 
     """
   with_tool(() => {
-    expect run_command("-r 15,16,17,18,19,20 -r 21,23,27,29,31,33 -r 37,39,41,43,47,49 10d0m2s")
-      == CommandResult { stdout: expected }
+    expect run_command("{three_plates} 10d0m2s") == CommandResult { stdout: expected }
   })
 }
 
-test "nor is one with no back pin, where both errors are larger" with scenarios {
+test "with no back pin, a ring isn't suggested if its error would print the same" with scenarios {
   expected = """
     2 cuts 10°22'58.0" apart on a 40:1 head
     Approximate, with the crank pin in the 39-hole ring.
@@ -471,7 +483,8 @@ test "nor is one with no back pin, where both errors are larger" with scenarios 
   })
 }
 
-test "a ring that takes a tenth of a second to under that is suggested" with scenarios {
+test "a ring that takes the error from a tenth of a second to under that is suggested"
+    with scenarios {
   expected = """
     2 cuts 10°00'06.0" apart on a 40:1 head
     Approximate, with the crank pin in the 47-hole ring and the back pin in the 39-hole ring.
@@ -520,7 +533,7 @@ test "an exact ring is suggested, however small the gain" with scenarios {
   })
 }
 
-test "a gain counts by how the errors print, and not by its size" with scenarios {
+test "a new ring's gain counts by how the errors print, and not by its size" with scenarios {
   // The owned ring stops at 0", and the best new one at 162".
   shop = "-r 1 --no-back-pin"
   with_tool(() => {
@@ -551,9 +564,6 @@ test "`--gears` is in the help, and a bad list of them is named" with scenarios 
       == refusal(`"28,32": at most 30 gears can be listed in all`)
   })
 }
-
-const three_plates = "-r 15,16,17,18,19,20 -r 21,23,27,29,31,33 -r 37,39,41,43,47,49"
-const twelve_gears = "--gears 24,24,28,32,40,44,48,56,64,72,86,100"
 
 test "two gears make 127 exact" with scenarios {
   expected = """
@@ -615,8 +625,7 @@ test "gears come before two exact rings" with scenarios {
 
     """
   with_tool(() => {
-    expect run_command("-r 15,16,17,18,19,20 -r 21,23,27,29,31,33 {twelve_gears} 3x69")
-      == CommandResult { stdout: expected }
+    expect run_command("{two_plates} {twelve_gears} 3x69") == CommandResult { stdout: expected }
   })
 }
 
@@ -639,8 +648,7 @@ test "one exact ring comes before gears" with scenarios {
 
     """
   with_tool(() => {
-    expect run_command("-r 15,16,17,18,19,20 -r 21,23,27,29,31,33 {twelve_gears} 3")
-      == CommandResult { stdout: expected }
+    expect run_command("{two_plates} {twelve_gears} 3") == CommandResult { stdout: expected }
   })
 }
 
@@ -710,7 +718,7 @@ test "a job that's still approximate gets a gear worth getting" with scenarios {
   })
 }
 
-test "it may be that no new gear is exact" with scenarios {
+test "the page says so if no new gear would be exact" with scenarios {
   expected = """
     2 cuts 10°00'07.0" apart on a 40:1 head
     Approximate, with the crank pin in the 37-hole ring.
@@ -765,7 +773,8 @@ test "the ring worth making may need the gears" with scenarios {
   })
 }
 
-test "and may with no back pin, where no ring alone gets closer" with scenarios {
+test "with no back pin, a ring that's exact with gears is suggested though none alone is closer"
+    with scenarios {
   expected = """
     3 cuts 2°21'10.6" apart on a 40:1 head
     Approximate, with the crank pin in the 49-hole ring.
@@ -823,49 +832,34 @@ test "once the gear worth getting is listed, the job is exact" with scenarios {
   })
 }
 
+const short_geared_page = """
+  127 divisions on a 40:1 head
+  Exact, with the crank pin in the 15-hole ring and change gears.
+  Gears: 56 on the spindle drives 24 on the plate's shaft.
+
+      [ ] Unlock the plate. Fit the gears, with idlers so that the plate turns against the crank.
+      [ ] Crank forward until the work and the plate both turn, to take up the slack.
+      [ ] Go on to a hole of the 15-hole ring, and seat the crank pin. Mark that hole 0.
+  [ ] Cut 1 at 0°00'00.0"
+      [ ] Crank forward 5 holes, to hole 5
+  [ ] Cut 2 at 2°50'04.7"
+  [ ] Cuts 3 to 126: before each one, repeat the counts that led to cut 2
+      [ ] Crank forward 5 holes, to hole 0
+  [ ] Cut 127 at 357°09'55.3"
+      [ ] Crank forward 5 holes, to hole 5
+  [ ] Check: the work has made exactly one turn, so cut 1 should line up again
+
+  """
+
 test "a short page with gears" with scenarios {
-  expected = """
-    127 divisions on a 40:1 head
-    Exact, with the crank pin in the 15-hole ring and change gears.
-    Gears: 56 on the spindle drives 24 on the plate's shaft.
-
-        [ ] Unlock the plate. Fit the gears, with idlers so that the plate turns against the crank.
-        [ ] Crank forward until the work and the plate both turn, to take up the slack.
-        [ ] Go on to a hole of the 15-hole ring, and seat the crank pin. Mark that hole 0.
-    [ ] Cut 1 at 0°00'00.0"
-        [ ] Crank forward 5 holes, to hole 5
-    [ ] Cut 2 at 2°50'04.7"
-    [ ] Cuts 3 to 126: before each one, repeat the counts that led to cut 2
-        [ ] Crank forward 5 holes, to hole 0
-    [ ] Cut 127 at 357°09'55.3"
-        [ ] Crank forward 5 holes, to hole 5
-    [ ] Check: the work has made exactly one turn, so cut 1 should line up again
-
-    """
   with_tool(() => {
     expect run_command("-r 15,16,17,18,19,20 {twelve_gears} --short 127")
-      == CommandResult { stdout: expected }
+      == CommandResult { stdout: short_geared_page }
   })
 }
 
 test "the gears come off before the plate is locked" with scenarios {
-  expected = """
-    127 divisions on a 40:1 head
-    Exact, with the crank pin in the 15-hole ring and change gears.
-    Gears: 56 on the spindle drives 24 on the plate's shaft.
-
-        [ ] Unlock the plate. Fit the gears, with idlers so that the plate turns against the crank.
-        [ ] Crank forward until the work and the plate both turn, to take up the slack.
-        [ ] Go on to a hole of the 15-hole ring, and seat the crank pin. Mark that hole 0.
-    [ ] Cut 1 at 0°00'00.0"
-        [ ] Crank forward 5 holes, to hole 5
-    [ ] Cut 2 at 2°50'04.7"
-    [ ] Cuts 3 to 126: before each one, repeat the counts that led to cut 2
-        [ ] Crank forward 5 holes, to hole 0
-    [ ] Cut 127 at 357°09'55.3"
-        [ ] Crank forward 5 holes, to hole 5
-    [ ] Check: the work has made exactly one turn, so cut 1 should line up again
-
+  second_page = """
     36 divisions on a 40:1 head
     Exact, with the crank pin in the 18-hole ring.
 
@@ -885,7 +879,7 @@ test "the gears come off before the plate is locked" with scenarios {
     """
   with_tool(() => {
     expect run_command("-r 15,16,17,18,19,20 {twelve_gears} --short 127 36")
-      == CommandResult { stdout: expected }
+      == CommandResult { stdout: "{short_geared_page}\n{second_page}" }
   })
 }
 
@@ -916,8 +910,7 @@ test "a short page on two rings" with scenarios {
 
     """
   with_tool(() => {
-    expect run_command("-r 15,16,17,18,19,20 -r 21,23,27,29,31,33 --short 69")
-      == CommandResult { stdout: expected }
+    expect run_command("{two_plates} --short 69") == CommandResult { stdout: expected }
   })
 }
 
@@ -1010,7 +1003,7 @@ test "an approximate job is short if its moves are the same" with scenarios {
   })
 }
 
-test "the cuts to repeat are numbered without commas" with scenarios {
+test "the cuts to repeat on a short page are numbered without commas" with scenarios {
   expected = """
     1500 divisions on a 60:1 head
     Exact, with the crank pin in the 25-hole ring.
@@ -1034,7 +1027,7 @@ test "the cuts to repeat are numbered without commas" with scenarios {
   })
 }
 
-test "a job prints in full if a move that would be left out differs" with scenarios {
+test "`--short` prints a job in full if a move that would be left out differs" with scenarios {
   // In the last two, only the move to cut 3 differs, and only the move to the last cut but one.
   job = each("-r 20 7", "{three_plates} 127", "-r 20 5x7", "-r 1 5x10.8d")
   with_tool(() => {
@@ -1064,7 +1057,7 @@ test "`--short` is in the help, and takes no value" with scenarios {
   })
 }
 
-test "a job whose moves differ prints in full with `--short`" with scenarios {
+test "`--short` prints every cut of a full circle whose moves differ" with scenarios {
   expected = """
     7 divisions on a 40:1 head
     Approximate, with the crank pin in the 20-hole ring.
@@ -1269,16 +1262,6 @@ test "the help lists every option, with its limits and its default" with scenari
   })
 }
 
-// Returns the lines that a command prints, which has to succeed.
-fn page_for(arguments: Str) -> List<Text> {
-  outcome = run_command(arguments)
-  expect outcome.exit_code == 0 and outcome.stderr == ""
-  outcome.stdout.lines().map(line => "{line}")
-}
-
-// Quotes a word, so that the signs for minutes and seconds reach the program.
-fn quoted(word: Str) -> Text { "'" + word.replace("'", `'"'"'`) + "'" }
-
 test "a machinist can follow the page for any typed job" (shop: Shop, typed: TypedJob)
     with scenarios {
   arguments = "{shop.words()} {quoted(typed.word())}"
@@ -1288,7 +1271,10 @@ test "a machinist can follow the page for any typed job" (shop: Shop, typed: Typ
   })
 }
 
-test "and can with any typed gears" (geared: GearedShop, typed: TypedJob) with scenarios {
+test "a machinist can follow the page for any typed job with any typed gears" (
+  geared: GearedShop,
+  typed: TypedJob,
+) with scenarios {
   job = typed.meaning() else return
   with_tool(() => {
     page = page_for("{geared.words()} {quoted(typed.word())}")
@@ -1297,7 +1283,6 @@ test "and can with any typed gears" (geared: GearedShop, typed: TypedJob) with s
 }
 
 test "the defaults are a 40:1 head, 90 degrees of slack and new rings of up to 200" with scenarios {
-  rings = "-r 15,16,17,18,19,20 -r 21,23,27,29,31,33 -r 37,39,41,43,47,49"
   (word, job) = each(
     ("69", Job { cuts: 69, part: 1, whole: 69 }),
     ("199", Job { cuts: 199, part: 1, whole: 199 }),
@@ -1306,7 +1291,12 @@ test "the defaults are a 40:1 head, 90 degrees of slack and new rings of up to 2
   )
 
   with_tool(() => {
-    machinist.check_page(page_for("{rings} {word}"), brown_and_sharpe(), job, largest_ring: 200)
+    machinist.check_page(
+      page_for("{three_plates} {word}"),
+      brown_and_sharpe(),
+      job,
+      largest_ring: 200,
+    )
   })
 }
 
@@ -1330,7 +1320,7 @@ test "cuts that are typed as an angle, and come to one turn, are a full circle" 
   })
 }
 
-test "cuts that come to anything else end with the last cut" with scenarios {
+test "cuts that don't come to exactly one turn end with the last cut" with scenarios {
   word = each("11x30d", "13x30d", "24x30d", "12x60d", "12x30d0.000000000001s", "7x51.428571428571d")
   with_tool(() => {
     page = page_for("-r 15 {word}")

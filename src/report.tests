@@ -17,7 +17,7 @@ test "every division up to 400 on the Brown & Sharpe plates" {
   }
 }
 
-test "every division up to 400 on those plates, with no back pin" {
+test "every division up to 400 on the Brown & Sharpe plates, with no back pin" {
   set_time_limit(120s)
   for count in 2..=400 {
     check_page(without_back_pin(brown_and_sharpe()), Job.divisions(count), largest_ring: 100)
