@@ -1,4 +1,6 @@
-// These tests run the real main on a simulated machine.
+// These tests run the real main on a simulated machine, and check how it reads the command line.
+// With the same helpers, ring_pages.tests, geared_pages.tests, advice_pages.tests and
+// short_pages.tests check what it prints.
 import server/scenarios { CommandResult, run_command }
 import ./fixtures { brown_and_sharpe, head_with }
 import ./job { Job }
@@ -26,6 +28,62 @@ fn refusal(message: Str) -> CommandResult {
   CommandResult { exit_code: 2, stderr: "crank: {message}\n" }
 }
 
+// The help and the options.
+
+test "the help lists every option, with its limits and its default" with scenarios {
+  expected = """
+    usage: crank [options] JOB...
+    Finds the crank turns and hole counts that divide a circle on a dividing head.
+      JOB                divisions (57), an angle (12.5deg, 12d30m15s), or so many cuts of either (5x12d)
+      -r, --rings HOLES  the rings of one plate, such as 15,16,17. Repeat it for each plate (required) (can be repeated)
+      --gears TEETH      the teeth of each change gear, such as 24,24,28. Repeat it to add more (can be repeated)
+      --ratio N          turns of the crank for one turn of the work (1 to 10000) (40 by default)
+      --slack DEGREES    how far a backward move overshoots, in degrees of the crank (1 to 3600000) (90 by default)
+      --largest-ring N   the most holes that you could drill in a new ring (1 to 10000) (200 by default)
+      --no-back-pin      your head has no back pin, so only use or suggest a ring that works alone
+      --short            print one line for cuts 3 to the last but one, if they repeat the move to cut 2
+      -h, --help
+
+    """
+  with_tool(() => {
+    expect run_command("--help") == CommandResult { stdout: expected }
+  })
+}
+
+test "`--no-back-pin` is in the help, and takes no value" with scenarios {
+  with_tool(() => {
+    expect run_command("--help").stdout.contains("--no-back-pin")
+    outcome = run_command("-r 15 --no-back-pin=yes 6")
+    expect outcome.exit_code == 2 and outcome.stdout == ""
+  })
+}
+
+test "`--short` is in the help, and takes no value" with scenarios {
+  with_tool(() => {
+    expect run_command("--help").stdout.contains("--short")
+    outcome = run_command("-r 15 --short=yes 6")
+    expect outcome.exit_code == 2 and outcome.stdout == ""
+  })
+}
+
+// The long names of the options that a record has, in the order of its help.
+fn options_in<T: cli.Cli + Owned>() -> List<Text> {
+  _ = cli.parse<T>("crank", ["--help"]) catch e {
+    return e.help.filter_map(line => {
+      "{line}".words().first_where(word => word.starts_with("--")).map(name => "{name}")
+    })
+  }
+
+  panic("asking for help stops the reading")
+}
+
+test "both readings of the command line have the same options" {
+  expect options_in<LastValues>().has("--ratio")
+  expect options_in<LastValues>() == options_in<AllValues>()
+}
+
+// Bad arguments.
+
 test "a bad argument is named, and nothing else is printed" with scenarios {
   with_tool(() => {
     expect run_command("-r 15 6 1d75m")
@@ -44,6 +102,18 @@ test "a command with no rings, no job or a ratio of 0 is refused" with scenarios
   })
 }
 
+test "`--gears` is in the help, and a bad list of them is named" with scenarios {
+  with_tool(() => {
+    expect run_command("--help").stdout.contains("--gears TEETH")
+    expect run_command("-r 15 --gears 24,0,56 127")
+      == refusal(`"24,0,56": expected tooth counts from 1 to 1000, such as 24,24,28`)
+    expect run_command("-r 15 {"--gears 24 ".repeat(29)} --gears 28,32 127")
+      == refusal(`"28,32": at most 30 gears can be listed in all`)
+  })
+}
+
+// Two values of one option.
+
 test "a second ratio is refused" with scenarios {
   with_tool(() => {
     expect run_command("-r 18 --ratio 40 36 --ratio 90 36")
@@ -51,20 +121,11 @@ test "a second ratio is refused" with scenarios {
   })
 }
 
-// The long names of the options that a record has, in the order of its help.
-fn options_in<T: cli.Cli + Owned>() -> List<Text> {
-  _ = cli.parse<T>("crank", ["--help"]) catch e {
-    return e.help.filter_map(line => {
-      "{line}".words().first_where(word => word.starts_with("--")).map(name => "{name}")
-    })
-  }
-
-  panic("asking for help stops the reading")
-}
-
-test "both readings of the command line have the same options" {
-  expect options_in<LastValues>().has("--ratio")
-  expect options_in<LastValues>() == options_in<AllValues>()
+test "a second slack is refused" with scenarios {
+  with_tool(() => {
+    expect run_command("-r 18 --slack 45 36 --slack 90")
+      == refusal("--slack applies to every job, so it can't be both 45 and 90 (see --help)")
+  })
 }
 
 test "no option in the help has a value ignored" with scenarios {
@@ -89,6 +150,8 @@ test "no option in the help has a value ignored" with scenarios {
     expect tried >= 3
   })
 }
+
+// Jobs that could be one angle with a space in it.
 
 test "an angle with a space in it is refused" with scenarios {
   with_tool(() => {
@@ -164,58 +227,7 @@ test "two jobs print as they do alone, unless they could be one angle" with scen
   })
 }
 
-test "`--no-back-pin` is in the help, and takes no value" with scenarios {
-  with_tool(() => {
-    expect run_command("--help").stdout.contains("--no-back-pin")
-    outcome = run_command("-r 15 --no-back-pin=yes 6")
-    expect outcome.exit_code == 2 and outcome.stdout == ""
-  })
-}
-
-test "`--gears` is in the help, and a bad list of them is named" with scenarios {
-  with_tool(() => {
-    expect run_command("--help").stdout.contains("--gears TEETH")
-    expect run_command("-r 15 --gears 24,0,56 127")
-      == refusal(`"24,0,56": expected tooth counts from 1 to 1000, such as 24,24,28`)
-    expect run_command("-r 15 {"--gears 24 ".repeat(29)} --gears 28,32 127")
-      == refusal(`"28,32": at most 30 gears can be listed in all`)
-  })
-}
-
-test "`--short` is in the help, and takes no value" with scenarios {
-  with_tool(() => {
-    expect run_command("--help").stdout.contains("--short")
-    outcome = run_command("-r 15 --short=yes 6")
-    expect outcome.exit_code == 2 and outcome.stdout == ""
-  })
-}
-
-test "a second slack is refused" with scenarios {
-  with_tool(() => {
-    expect run_command("-r 18 --slack 45 36 --slack 90")
-      == refusal("--slack applies to every job, so it can't be both 45 and 90 (see --help)")
-  })
-}
-
-test "the help lists every option, with its limits and its default" with scenarios {
-  expected = """
-    usage: crank [options] JOB...
-    Finds the crank turns and hole counts that divide a circle on a dividing head.
-      JOB                divisions (57), an angle (12.5deg, 12d30m15s), or so many cuts of either (5x12d)
-      -r, --rings HOLES  the rings of one plate, such as 15,16,17. Repeat it for each plate (required) (can be repeated)
-      --gears TEETH      the teeth of each change gear, such as 24,24,28. Repeat it to add more (can be repeated)
-      --ratio N          turns of the crank for one turn of the work (1 to 10000) (40 by default)
-      --slack DEGREES    how far a backward move overshoots, in degrees of the crank (1 to 3600000) (90 by default)
-      --largest-ring N   the most holes that you could drill in a new ring (1 to 10000) (200 by default)
-      --no-back-pin      your head has no back pin, so only use or suggest a ring that works alone
-      --short            print one line for cuts 3 to the last but one, if they repeat the move to cut 2
-      -h, --help
-
-    """
-  with_tool(() => {
-    expect run_command("--help") == CommandResult { stdout: expected }
-  })
-}
+// What's typed is the job that the model machinist gets.
 
 test "a machinist can follow the page for any typed job" (shop: Shop, typed: TypedJob)
     with scenarios {
