@@ -3,6 +3,10 @@
 import ./fitter { Fitting, best_fitting, smallest_gear_that_helps, smallest_ring_to_gear }
 import ./head { Head, Ring }
 import ./job { Job }
+import ./searcher {
+  Effort, Worst, best_new_rings, best_owned_rings, effort, has_exact_ring, holes_needed,
+  least_error,
+}
 
 fn integers_in(line: Str) -> List<Int> {
   var spaced = ""
@@ -155,68 +159,7 @@ fn check_slots(page: [Text], job: Job, places: [Int], turn: Int) {
   expect page.any(line => line.starts_with("Warning")) == (made.size < wanted.size)
 }
 
-// A worst error of `size / crank_turn` turns of the crank, times the job's `whole`.
-data Worst { size: i128, crank_turn: Int }
-
-fn Worst.is_less(self, other: Worst) -> Bool { @size * other.crank_turn < other.size * @crank_turn }
-
-fn Worst.is_printed_as(self, head: Head, job: Job, text: Str) -> Bool {
-  is_error(@size, i128(job.whole) * head.ratio * @crank_turn, text)
-}
-
-fn Worst.tenths(self, head: Head, job: Job) -> i128 {
-  nearest_tenth(@size, i128(job.whole) * head.ratio * @crank_turn)
-}
-
-// The worst error when each cut uses the best of every pair of holes.
-fn least_error(head: Head, job: Job, first: Int, second: Int) -> Worst {
-  crank_turn = first * second
-  var is_stop = List.filled(crank_turn, false)
-  for a in 0..first {
-    for b in 0..second { is_stop[(a * second + b * first) % crank_turn] = true }
-  }
-
-  var size: i128 = 0
-  for cut in 0..job.cuts {
-    wanted = i128(cut) * job.part * head.ratio * crank_turn
-    var before = Int(wanted / job.whole), after = before + 1
-    while not is_stop[before % crank_turn] { before -= 1 }
-    while not is_stop[after % crank_turn] { after += 1 }
-    size = max(size, min(wanted - i128(before) * job.whole, i128(after) * job.whole - wanted))
-  }
-
-  Worst { size, crank_turn }
-}
-
-// The backward moves, the holes to count, the plate's ring and the crank's.
-type Effort = (Int, Int, Int, Int)
-
-fn effort(head: Head, job: Job, first: Int, second: Int) -> Effort {
-  closes = i128(job.cuts) * job.part == job.whole
-  pitch = first.gcd(second)
-  var backward = 0, holes = 0, reached = 0
-  for cut in 1..job.cuts + if closes { 1 } else { 0 } {
-    wanted = i128(cut) * job.part * head.ratio * first * second
-    place = Int((2 * wanted / pitch + job.whole) / (2 * job.whole)) * pitch
-    distance = place - replace(edit reached, place)
-
-    // The plate goes forward if it can, and otherwise back, by as few holes as will do.
-    var plate = 0, overshoot = 0
-    while (distance - plate * first) % second != 0 { plate += 1 }
-    if plate * first > distance {
-      backward += 1
-      plate -= second / pitch
-      while overshoot * 360 < head.slack * second { overshoot += 1 }
-    }
-
-    holes += (distance - plate * first) / second % first
-    holes += (plate.abs() + overshoot) % second + overshoot % second
-  }
-
-  (backward, holes, second, first)
-}
-
-// The same, as it's counted off the page.
+// The effort, as it's counted off the page.
 fn printed_effort(page: [Text], crank_ring: Int, plate_ring: Int) -> Effort {
   var holes = 0
   for line in page {
@@ -229,34 +172,12 @@ fn printed_effort(page: [Text], crank_ring: Int, plate_ring: Int) -> Effort {
   (page.count(line => line.contains("Plate back")), holes, plate_ring, crank_ring)
 }
 
-// Every new ring alone, and then, with a back pin, beside each owned ring. Of those that get
-// closest, it's the first.
-fn best_new_rings(head: Head, job: Job, largest_ring: Ring) -> List<Int> {
-  var choices = List<List<Int>>()
-  for ring in 1..=largest_ring { choices.push([ring]) }
-  for ring in 1..=largest_ring {
-    for partner in head.plates.flat_map(plate => plate.rings).sorted() {
-      if head.has_back_pin { choices.push([ring, partner]) }
-    }
-  }
-
-  var best = copy choices[0], least = least_error(head, job, 1, 1)
-  for rings in choices {
-    error = least_error(head, job, rings[0], rings.get(1) else 1)
-    if error.is_less(least) {
-      best = rings
-      least = error
-    }
-  }
-
-  best
+fn is_printed_as(error: Worst, head: Head, job: Job, text: Str) -> Bool {
+  is_error(error.size, error.one_turn(head, job), text)
 }
 
-// The crank's turns for each cut, in lowest terms, need as many holes as their denominator.
-fn holes_needed(head: Head, job: Job) -> i128 {
-  var common = i128(job.part) * head.ratio, rest = i128(job.whole)
-  while rest != 0 { rest = replace(edit common, rest) % rest }
-  job.whole / common
+fn rounded(error: Worst, head: Head, job: Job) -> i128 {
+  nearest_tenth(error.size, error.one_turn(head, job))
 }
 
 fn check_advice(page: [Text], head: Head, job: Job, current: Worst, largest_ring: Ring) {
@@ -269,18 +190,18 @@ fn check_advice(page: [Text], head: Head, job: Job, current: Worst, largest_ring
   }
 
   rings = best_new_rings(head, job, largest_ring)
-  best = least_error(head, job, rings[0], rings.get(1) else 1)
+  best = least_error(head, job, rings)
   suggestion = page.find_where(line => line.starts_with("Ring worth making"))
-  is_worth_making = best.size == 0 or best.tenths(head, job) < current.tenths(head, job)
+  is_worth_making = best.size == 0 or rounded(best, head, job) < rounded(current, head, job)
   expect (suggestion is not none) == is_worth_making
   if suggestion is some(at) {
     expect integers_in(page[at]) == rings and not page[at].contains("gears")
 
     // Unless the page asks for a back pin, the new ring keeps the promise by itself.
-    expect page[at].contains("back pin") == best.is_less(least_error(head, job, rings[0], 1))
+    expect page[at].contains("back pin") == best.is_less(least_error(head, job, rings[..1]))
     expect page[at].ends_with("It would be exact.") == (best.size == 0)
     if best.size == 0 { return }
-    expect best.is_printed_as(head, job, page[at + 1].cut_text(". An exact").0)
+    expect is_printed_as(best, head, job, page[at + 1].cut_text(". An exact").0)
   } else {
     reason = text_after("No new ring", page)
     expect integers_in(reason) == [largest_ring]
@@ -374,10 +295,6 @@ fn check_geared_page(page: [Text], head: Head, job: Job, best: Fitting) {
   check_cautions(page, follow_checklist(page, head, job, machine))
 }
 
-fn has_exact_ring(head: Head, job: Job) -> Bool {
-  head.plates.any(plate => plate.rings.any(ring => least_error(head, job, ring, 1).size == 0))
-}
-
 pub fn check_page(page: [Text], head: Head, job: Job, largest_ring: Ring) {
   rings = integers_in(page[1])
   expect head.plates.any(plate => rings.all(ring => plate.rings.has(ring)))
@@ -412,27 +329,13 @@ pub fn check_page(page: [Text], head: Head, job: Job, largest_ring: Ring) {
 
   check_cautions(page, follow_checklist(page, head, job, machine))
 
-  error = least_error(head, job, crank_ring, plate_ring)
-  var ties = List<Effort>()
-  for plate in head.plates {
-    for first in plate.rings {
-      if rings.size == 2 { expect error.is_less(least_error(head, job, first, 1)) }
-      for second in plate.rings {
-        partner = if head.has_back_pin { second } else { 1 }
-        expect not least_error(head, job, first, partner).is_less(error)
+  expect rings == best_owned_rings(head, job)
+  expect printed_effort(page, crank_ring, plate_ring) == effort(head, job, rings)
 
-        other = if rings.size == 1 { 1 } else { second }
-        if not error.is_less(least_error(head, job, first, other)) {
-          ties.push(effort(head, job, first, other))
-        }
-      }
-    }
-  }
-
-  expect ties.min() == printed_effort(page, crank_ring, plate_ring)
+  error = least_error(head, job, rings)
   expect page[1].starts_with("Exact") == (error.size == 0)
   if error.size > 0 {
-    expect error.is_printed_as(head, job, page[2])
+    expect is_printed_as(error, head, job, page[2])
     check_advice(page, head, job, error, largest_ring)
   }
 
