@@ -3,8 +3,8 @@
 // short_pages.tests check what it prints.
 import server/scenarios { CommandResult, run_command }
 import ./fixtures { brown_and_sharpe, head_with }
+import ./inspector
 import ./job { Job }
-import ./machinist
 import ./typing { GearedShop, Shop, Spelling, TypedJob, job_shapes }
 
 // The Brown & Sharpe plates and the standard gears, as they're typed.
@@ -233,7 +233,7 @@ test "a machinist can follow the page for any typed job" (shop: Shop, typed: Typ
     with scenarios {
   arguments = "{shop.words()} {quoted(typed.word())}"
   with_tool(() => match typed.meaning() {
-    some(job) => machinist.check_page(page_for(arguments), shop.head(), job, shop.largest_ring)
+    some(job) => inspector.check_page(page_for(arguments), shop.head(), job, shop.largest_ring)
     none => { expect run_command(arguments).exit_code == 2 }
   })
 }
@@ -245,7 +245,7 @@ test "a machinist can follow the page for any typed job with any typed gears" (
   job = typed.meaning() else return
   with_tool(() => {
     page = page_for("{geared.words()} {quoted(typed.word())}")
-    machinist.check_page(page, geared.head(), job, geared.shop.largest_ring)
+    inspector.check_page(page, geared.head(), job, geared.shop.largest_ring)
   })
 }
 
@@ -258,7 +258,7 @@ test "the defaults are a 40:1 head, 90 degrees of slack and new rings of up to 2
   )
 
   with_tool(() => {
-    machinist.check_page(
+    inspector.check_page(
       page_for("{three_plates} {word}"),
       brown_and_sharpe(),
       job,
@@ -283,6 +283,6 @@ test "cuts that are typed as an angle, and come to one turn, are a full circle" 
   with_tool(() => {
     page = page_for("-r {ring} --ratio 3 --largest-ring 9 {word}")
     expect page[0].starts_with("{cuts} divisions") and page[page.size - 1].starts_with("[ ] Check")
-    machinist.check_page(page, head_with([[ring]], 3), Job.divisions(cuts), largest_ring: 9)
+    inspector.check_page(page, head_with([[ring]], 3), Job.divisions(cuts), largest_ring: 9)
   })
 }

@@ -1,13 +1,13 @@
 import random
 import ./fixtures { brown_and_sharpe, head_with, standard_gears, without_back_pin }
+import ./inspector
 import ./job { finest_division }
-import ./machinist
 import ./notation
 import ./train { Stud }
 import ./typing { GearedShop, Shop, TypedJob }
 
 fn check_page(head: Head, job: Job, largest_ring: Ring) {
-  machinist.check_page(lines(head, job, largest_ring), head, job, largest_ring)
+  inspector.check_page(lines(head, job, largest_ring), head, job, largest_ring)
 }
 
 test "every division up to 400 on the Brown & Sharpe plates" {
@@ -73,7 +73,7 @@ test "ties are settled the same way, however the rings are listed" {
   head = head_with([[2, 3, 4, 6, 12], [4, 6, 9, 10, 15], [5, 10, 3]], ratio: each(1, 4))
   for count in 2..=120 {
     page = lines(head, Job.divisions(count), largest_ring: 8)
-    machinist.check_page(page, head, Job.divisions(count), largest_ring: 8)
+    inspector.check_page(page, head, Job.divisions(count), largest_ring: 8)
     for seed in 0..4 {
       expect lines(shuffled(head, u64(seed)), Job.divisions(count), largest_ring: 8) == page
     }
@@ -104,7 +104,7 @@ test "ties between trains are settled the same way, however the gears are listed
   head = Head { ..rings, gears: [1, 2, 2, 3, 4, 6, 12] }
   for count in 2..=60 {
     page = lines(head, Job.divisions(count), largest_ring: 8)
-    machinist.check_page(page, head, Job.divisions(count), largest_ring: 8)
+    inspector.check_page(page, head, Job.divisions(count), largest_ring: 8)
     for seed in 0..4 {
       expect lines(shuffled(head, u64(seed)), Job.divisions(count), largest_ring: 8) == page
     }
@@ -112,7 +112,7 @@ test "ties between trains are settled the same way, however the gears are listed
 }
 
 fn check_short_page(head: Head, job: Job, largest_ring: Ring) {
-  machinist.check_short_page(short_lines(head, job, largest_ring), lines(head, job, largest_ring))
+  inspector.check_short_page(short_lines(head, job, largest_ring), lines(head, job, largest_ring))
 }
 
 test "a short page for any job in any small shop" (geared: GearedShop, typed: TypedJob) {
