@@ -10,9 +10,7 @@ pub fn lines(plan: Plan, head: Head) -> List<Text> {
   claim result.ends_with(steps(plan, head.slack).map(step => describe_step(step, plan)))
   claim result.size == preparation(plan, head).size + steps(plan, head.slack).size
 
-  var page = preparation(plan, head).map(action => indented(action))
-  for step in steps(plan, head.slack) { page.push(describe_step(step, plan)) }
-  page
+  preparation_lines(plan, head) + step_lines(steps(plan, head.slack), plan)
 }
 
 // The same, with one line in place of the cuts in the middle, if they can be left out.
@@ -30,10 +28,18 @@ pub fn short_lines(plan: Plan, head: Head) -> List<Text> {
   }
 
   short = short_steps(plan, head.slack) else return lines(plan, head)
-  preparation(plan, head).map(action => indented(action))
-    + short.start.map(step => describe_step(step, plan))
+  preparation_lines(plan, head)
+    + step_lines(short.start, plan)
     + [describe_repeats(plan)]
-    + short.end.map(step => describe_step(step, plan))
+    + step_lines(short.end, plan)
+}
+
+fn preparation_lines(plan: Plan, head: Head) -> List<Text> {
+  preparation(plan, head).map(action => indented(action))
+}
+
+fn step_lines(listed: [Step], plan: Plan) -> List<Text> {
+  listed.map(step => describe_step(step, plan))
 }
 
 fn preparation(plan: Plan, head: Head) -> List<Text> {

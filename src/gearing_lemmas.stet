@@ -12,7 +12,7 @@ spec fn Search.beats_all(self, best: Gearing?, spindles: [Gear], shafts: [Gear])
 }
 
 spec fn has_stud_from(stud: Stud?, sizes: [Gear]) -> Bool {
-  if stud is some(gears) { sizes.has(gears.driven) and sizes.has(gears.driver) }
+  if stud is some(pair) { sizes.has(pair.driven) and sizes.has(pair.driver) }
 }
 
 proof fn owned_gears_are_listed(train: Train, gears: [Gear]) {

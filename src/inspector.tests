@@ -87,8 +87,8 @@ fn check_preparation(page: Page, head: Head, fitting: Fitting?) {
   takes_off_gears = fitting is none and not head.gears.is_empty()
   expect page.preparation.size == if takes_off_gears { 4 } else { 3 }
 
-  if fitting is some(gears) {
-    way = if gears.is_against { "against" } else { "with" }
+  if fitting is some(fitted) {
+    way = if fitted.is_against { "against" } else { "with" }
     expect plate.contains("Unlock the plate") and plate.ends_with("turns {way} the crank.")
   } else if rings.get(1) is some(ring) {
     expect plate.contains("Unlock the plate, and seat the back pin in the {ring}-hole ring")

@@ -63,16 +63,16 @@ pub fn motions(move: Move, setup: Setup, slack: Slack) -> List<Motion> {
   claim result.sum(motion => motion.crank_holes()) == move.crank
   claim result.sum(motion => motion.plate_holes()) == move.plate
 
-  var steps = List<Motion>()
-  if move.crank > 0 { steps.push(:crank_forward(move.crank)) }
-  if move.plate > 0 { steps.push(:plate_forward(move.plate)) }
+  var needed = List<Motion>()
+  if move.crank > 0 { needed.push(:crank_forward(move.crank)) }
+  if move.plate > 0 { needed.push(:plate_forward(move.plate)) }
   if move.plate < 0 {
     overshoot = slack_holes(slack, setup.plate_stops())
-    steps.push(:plate_back(overshoot - move.plate))
-    steps.push(:plate_take_up(overshoot))
+    needed.push(:plate_back(overshoot - move.plate))
+    needed.push(:plate_take_up(overshoot))
   }
 
-  steps
+  needed
 }
 
 fn slack_holes(slack: Slack, ring: Ring) -> Int { (slack * ring).ceil_div(360) }

@@ -10,10 +10,10 @@ part plan_lemmas
 
 // Gears go with one ring, and are only used when that's exact.
 pub data Plan { job: Job, ratio: Ratio, setup: Setup, train: Train? = none }
-  where if train is some(gears) {
+  where if train is some(fitted) {
     setup.plate_ring is none
-      and gears.is_allowed(ratio)
-      and gears.is_exact(job, ratio, setup.crank_ring)
+      and fitted.is_allowed(ratio)
+      and fitted.is_exact(job, ratio, setup.crank_ring)
   }
 
 // The turns of the crank that turn the work once, as they're counted on the plate.

@@ -1,4 +1,4 @@
-// All that's printed for one job: the method, and then the checklist.
+// All that's printed for one job: a summary, a blank line and the checklist.
 import ./advice
 import ./angle { Angle }
 import ./checklist
@@ -13,68 +13,67 @@ import ./train { Train }
 pub fn lines(head: Head, job: Job, largest_ring: Ring) -> List<Text> {
   // The page ends with the whole checklist, for the rings that were chosen and this head.
   claim result
-    == describe_method(head, solver.solve(head, job), largest_ring)
+    == summary(head, solver.solve(head, job), largest_ring)
+      + [""]
       + checklist.lines(solver.solve(head, job), head)
 
   plan = solver.solve(head, job)
-  describe_method(head, plan, largest_ring) + checklist.lines(plan, head)
+  summary(head, plan, largest_ring) + [""] + checklist.lines(plan, head)
 }
 
 pub fn short_lines(head: Head, job: Job, largest_ring: Ring) -> List<Text> {
   // Only the checklist is shortened. All that's above it is as on the full page.
   claim result
-    == describe_method(head, solver.solve(head, job), largest_ring)
+    == summary(head, solver.solve(head, job), largest_ring)
+      + [""]
       + checklist.short_lines(solver.solve(head, job), head)
 
   plan = solver.solve(head, job)
-  describe_method(head, plan, largest_ring) + checklist.short_lines(plan, head)
+  summary(head, plan, largest_ring) + [""] + checklist.short_lines(plan, head)
 }
 
-fn describe_method(head: Head, plan: Plan, largest_ring: Ring) -> List<Text> {
-  job = plan.job
-  var summary: List<Text> = ["{describe_job(job)} on a {head.ratio}:1 head"]
-  if plan.train is some(train) {
-    summary.push("Exact, with {describe_setup(plan.setup)} and change gears.")
-    summary.push("Gears: {describe_train(train)}.")
-  } else if plan.is_exact() {
-    summary.push("Exact, with {describe_setup(plan.setup)}.")
-  } else {
-    summary += describe_approximation(plan)
-    summary += describe_advice(head, plan, largest_ring)
-    if not head.gears.is_empty() { summary.push(describe_new_gear(head, job)) }
-  }
+fn summary(head: Head, plan: Plan, largest_ring: Ring) -> List<Text> {
+  ["{describe_job(plan.job)} on a {head.ratio}:1 head"]
+    + describe_method(plan)
+    + describe_advice(head, plan, largest_ring)
+    + two_ring_instructions(plan.setup)
+}
 
-  if plan.setup.plate_ring is some(plate_ring) {
-    summary.push("To move the plate, pull the back pin and leave the crank pin seated.")
-    summary.push(
-      "Number the {plan.setup.crank_ring}-hole ring the way that the crank goes forward, "
-        + "and the {plate_ring}-hole ring the opposite way."
-    )
-  }
+fn describe_method(plan: Plan) -> List<Text> {
+  if not plan.is_exact() { return describe_approximation(plan) }
 
-  summary.push("")
-  summary
+  exact = "Exact, with {describe_setup(plan.setup)}"
+  train = plan.train else return ["{exact}."]
+  ["{exact} and change gears.", "Gears: {describe_train(train)}."]
 }
 
 fn describe_approximation(plan: Plan) -> List<Text> {
-  var summary: List<Text> = [
+  var description: List<Text> = [
     "Approximate, with {describe_setup(plan.setup)}.",
     "The worst cut is {plan.worst_error().size_text()} from its true place.",
   ]
 
   moves = plan.moves()
   if moves.any(move => move != moves[0]) {
-    summary.push("The moves differ, so that errors don't build up. Read each one.")
+    description.push("The moves differ, so that errors don't build up. Read each one.")
   }
 
   if plan.merges_cuts() {
-    summary.push("Warning: these rings are so coarse that some cuts fall in the same place.")
+    description.push("Warning: these rings are so coarse that some cuts fall in the same place.")
   }
 
-  summary
+  description
 }
 
 fn describe_advice(head: Head, plan: Plan, largest_ring: Ring) -> List<Text> {
+  if plan.is_exact() { return [] }
+
+  ring_advice = describe_ring_advice(head, plan, largest_ring)
+  if head.gears.is_empty() { return ring_advice }
+  ring_advice + [describe_new_gear(head, plan.job)]
+}
+
+fn describe_ring_advice(head: Head, plan: Plan, largest_ring: Ring) -> List<Text> {
   caveat = if head.gears.is_empty() { "" } else { " without gears" }
   exact_ring = "An exact ring would need {ring_size(advice.holes_for_exact(plan))}{caveat}."
   no_ring = "No new ring of up to {ring_size(largest_ring)}"
@@ -101,6 +100,15 @@ fn describe_new_gear(head: Head, job: Job) -> Text {
     some(gear) => "Gear worth getting: {gear} teeth. It would be exact."
     none => "No new gear of {smallest_new_gear} to {largest_new_gear} teeth would be exact."
   }
+}
+
+fn two_ring_instructions(setup: Setup) -> List<Text> {
+  plate_ring = setup.plate_ring else return []
+  [
+    "To move the plate, pull the back pin and leave the crank pin seated.",
+    "Number the {setup.crank_ring}-hole ring the way that the crank goes forward, "
+      + "and the {plate_ring}-hole ring the opposite way.",
+  ]
 }
 
 // This has no commas, since `-r` would read 1,009 as two rings.
