@@ -166,7 +166,6 @@ fn closest_ungeared(head: Head, current: Plan, largest: Ring) -> Plan {
   prove every setup: Setup {
     if can_be_made(setup, head, largest) { best.is_as_close_as(on_rings(current, setup)) }
   } by {
-    prove has_plan_on(plans, setup.crank_ring, setup.plate_ring)
     closest_of_listed(best, plans, on_rings(current, setup))
   }
 

@@ -25,8 +25,6 @@ proof fn exact_single_ring_is_best(exact: Plan, current: Plan) {
     exact_is_closest(exact, on_rings(current, setup))
     one_ring_has_its_own_ticks(current, setup)
   }
-
-  exact_is_closest(exact, current)
 }
 
 proof fn one_ring_has_its_own_ticks(plan: Plan, setup: Setup) {

@@ -201,7 +201,6 @@ fn Search.best_between(self, spindles: [Gear], shafts: [Gear]) -> Gearing? {
     invariant @beats_all(best, spindles[..done], shafts)
 
     for at, shaft in shafts {
-      invariant @beats_all(best, spindles[..done], shafts)
       invariant @beats_all(best, [spindle], shafts[..at])
 
       trains = trains_between(spindle, shaft, studs)
