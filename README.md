@@ -1,15 +1,59 @@
 # crank
 
-Finds the crank turns and hole counts that divide a circle on a dividing head, and prints a
-checklist for every cut. It uses one ring if that's exact, then one ring with your change gears
-(differential indexing), and otherwise two rings of the same plate (compound indexing). If nothing
-is exact, it gives the closest approximation, each cut's error, and a ring worth making. A ring is
-only suggested if it's exact, or if its worst error prints smaller than the one that you have.
+crank is a command for a machinist who cuts evenly spaced slots or teeth with a dividing head. You
+list the rings that you own and the divisions or angle that you want. It works out the turns and
+holes to count, and prints a checklist for every cut.
+
+A dividing head's crank turns the work through a fixed ratio, usually 40 turns to one. The rest of
+this page relies on these words:
+
+- A **ring** is a circle of evenly spaced holes, and is known by how many it has. A pin in the crank
+  drops into one of them, so that you can stop at a fraction of a turn.
+- A **plate** is the disc behind the crank, which carries several rings.
+- A **back pin** is a second, fixed pin, which holds the plate by another of its rings. It lets you
+  move the plate by a count of holes too. Some heads don't have one.
+- **Slack**, or backlash, is the free play between the crank and the work. After a backward move, the
+  work isn't in its place until you've gone forward again far enough to take the slack up.
+- **Change gears** connect the spindle, which holds the work, to the plate, so that the plate turns
+  as you crank.
+
+The program uses one ring if that's exact, then one ring with your change gears, and otherwise two
+rings of the same plate. If nothing is exact, it gives the closest approximation, each cut's error,
+and a ring worth making if there is one.
 
 ## Running it
 
 Build it with `stet build -o tmp/crank`. Then list your rings, with one `-r` for each plate, and one
-or more jobs. This asks for the first two cuts of 69 divisions:
+or more jobs. This divides a full circle into six, with one plate:
+
+    $ tmp/crank -r 15,16,17,18,19,20 6
+    6 divisions on a 40:1 head
+    Exact, with the crank pin in the 15-hole ring.
+
+        [ ] Lock the plate.
+        [ ] Crank forward until the work turns, to take up the slack.
+        [ ] Go on to a hole of the 15-hole ring, and seat the crank pin. Mark that hole 0.
+    [ ] Cut 1 at 0°00'00.0"
+        [ ] Crank forward 6 turns + 10 holes, to hole 10
+    [ ] Cut 2 at 60°00'00.0"
+        [ ] Crank forward 6 turns + 10 holes, to hole 5
+    [ ] Cut 3 at 120°00'00.0"
+        [ ] Crank forward 6 turns + 10 holes, to hole 0
+    [ ] Cut 4 at 180°00'00.0"
+        [ ] Crank forward 6 turns + 10 holes, to hole 10
+    [ ] Cut 5 at 240°00'00.0"
+        [ ] Crank forward 6 turns + 10 holes, to hole 5
+    [ ] Cut 6 at 300°00'00.0"
+        [ ] Crank forward 6 turns + 10 holes, to hole 0
+    [ ] Check: the work has made exactly one turn, so cut 1 should line up again
+
+Work down the page, and tick off each line. Don't count the hole that a pin is leaving. Holes are
+numbered from your mark, in the order that the pin meets them going forward.
+
+### Two rings
+
+When no ring is exact by itself, two on the same plate may be, with the back pin in the second. This
+is called compound indexing. Here are the first two cuts of 69 divisions, which need a backward move:
 
     $ tmp/crank -r 15,16,17,18,19,20 -r 21,23,27,29,31,33 2x69
     2 cuts 5°13'02.6" apart on a 40:1 head
@@ -26,9 +70,10 @@ or more jobs. This asks for the first two cuts of 69 divisions:
         [ ] Plate forward 6 holes, to hole 21, to take up the slack
     [ ] Cut 2 at 5°13'02.6"
 
-Forward is the same way around for the crank and the plate. Don't count the hole that a pin is
-leaving. Holes are numbered from your mark, in the order that the pin meets them going forward. The
-back pin stays still while the plate moves, so its ring is numbered the opposite way to the crank's.
+Forward is the same way around for the crank and the plate. The back pin stays still while the plate
+moves, so its ring is numbered the opposite way to the crank's.
+
+### When nothing is exact
 
 These rings can't make 127 divisions exactly:
 
@@ -39,7 +84,16 @@ These rings can't make 127 divisions exactly:
     The moves differ, so that errors don't build up. Read each one.
     Ring worth making: 127 holes. It would be exact.
 
-Change gears can, by turning the plate while you crank:
+A ring is only suggested if it's exact, or if its worst error prints smaller than the one that you
+have.
+
+An approximate job's time grows with its cuts and with `--largest-ring`. On the three Brown & Sharpe
+plates (15 to 20, 21 to 33 and 37 to 49 holes), 99991 divisions took about 5 seconds, and 1000000
+took nearly a minute. It also took nearly a minute for 19997 with `--largest-ring 10000`.
+
+### Change gears
+
+Change gears can make 127 divisions exactly. This is called differential indexing:
 
     $ tmp/crank -r 15,16,17,18,19,20 --gears 24,24,28,32,40,44,48,56,64,72,86,100 127 | head
     127 divisions on a 40:1 head
@@ -53,10 +107,10 @@ Change gears can, by turning the plate while you crank:
         [ ] Crank forward 5 holes, to hole 5
     [ ] Cut 2 at 2°50'04.7"
 
-A train is two or four of your gears. Don't list your idlers. Count the turns and holes on the
-plate as it moves. If the job is still approximate, the page names the smallest gear of 20 to 127
-teeth that would make it exact, or says that none would. When you list gears, a page that doesn't use
-them has "Take off any change gears." as its first step.
+A train is two or four of your gears. Don't list your idlers, which only set the way that the plate
+turns. Count the turns and holes on the plate as it moves. If the job is still approximate, the page
+names the smallest gear of 20 to 127 teeth that would make it exact, or says that none would. When you
+list gears, a page that doesn't use them has "Take off any change gears." as its first step.
 
 **On a geared page, "Unlock the plate" means freeing it from whatever holds it, a back pin included.**
 
@@ -68,6 +122,8 @@ such ring is the one worth making:
     Gear worth getting: 20 teeth. It would be exact.
 
 **Leave `--gears` off for a tilted head or a helix,** where the spindle can't be geared to the plate.
+
+### A short page
 
 For a page to pin up by the mill, add `--short`. One line then stands for the cuts from 3 to the
 last but one. The move to the last cut names its hole, so it checks your counting, though it can't
@@ -86,6 +142,8 @@ show a slip that comes to whole turns:
 A job of four cuts or fewer prints in full. **So does a job in which a move that would be left out
 differs from the move to cut 2,** since repeating that one would build up errors. That never happens
 in an exact job, but it does in most approximate ones.
+
+### Jobs and options
 
 | Job | Meaning |
 |-|-|
@@ -116,8 +174,11 @@ It exits with 0 for an exact or an approximate answer, and with 2 for a bad argu
 
 ## What's proved
 
-These hold for every answer that it works out, from the rings, gears and job as it has read them.
-With `--no-back-pin`, only single rings count, whether they're yours or new.
+The compiler proves the statements below, so they hold for every answer that the program works out,
+from the rings, gears and job as it has read them. In short, it finds an exact method if there is
+one, the counts put each cut as near its true place as the rings allow, and a ring or a gear that
+it suggests does what's promised. With `--no-back-pin`, only single rings count, whether they're
+yours or new.
 
 The choice of rings:
 
@@ -193,22 +254,28 @@ The proofs start after the arguments are read, and stop before the numbers are p
 these are only tested:
 
 - Reading the arguments, including that a typed angle such as `12x30deg` comes to one turn.
-  So is refusing an angle with a space in it, or two different values of an option.
-- The words of every line, with the right numbers in them, and writing angles as degrees, minutes
-  and seconds. That includes the summary above the checklist, its warnings and the preparation.
-  Whether two cuts fall in the same place is proved, but not that the warning is then printed.
-  That no line speaks of a back pin with `--no-back-pin` is only tested too. So are naming each gear
-  in its place, saying which way the plate turns, and printing advice on a ring or a gear when it's
-  due. So are saying to fit the gears or take them off, and how to number the holes.
-- That `--short` chooses the short page, and the words and numbers of its "Cuts 3 to …" line.
-- Which choice of rings counts as the easiest when several are equally close, and which new ring is
-  suggested when several are equally close but not exact, or have more than one possible partner.
+- Refusing an angle with a space in it, or two different values of an option.
+- The words of every line, with the right numbers in them. That includes the summary above the
+  checklist, and the preparation.
+- Writing angles as degrees, minutes and seconds.
+- Printing the warnings. Whether two cuts fall in the same place is proved, but not that the page
+  then says so.
+- Printing advice on a ring or a gear when it's due.
+- Leaving the back pin out of every line with `--no-back-pin`.
+- Naming each gear in its place, and saying which way the plate turns.
+- Saying to fit the gears or to take them off.
+- Saying how to number the holes.
+- Choosing the short page for `--short`, and the words and numbers of its "Cuts 3 to …" line.
+- Which choice of rings counts as the easiest when several are equally close.
+- Which new ring is suggested when several are equally close but not exact, or have more than one
+  possible partner.
 
-For those, a model machinist (src/machinist.tests) types a command, follows the printed page on a
-head with backlash, and compares it with a search of every hole and of every train
-(src/fitter.tests). Its rings have up to 49 holes, and a new one up to 200. It has up to 12 gears.
-It begins each page with any gears left on, and numbers the holes only as the page says.
-It checks a short page against the words of the full one.
+To test those, src/inspector.tests checks whole pages. It reads the printed words (src/reader.tests),
+and has a model machinist follow them on a head with slack (src/machinist.tests). The machinist begins
+each page with any gears left on, and numbers the holes only as the page says. The page's choices are
+compared with a search of every hole (src/searcher.tests) and of every train (src/fitter.tests), and a
+short page is compared with the words of the full one. In these tests, an owned ring has up to 49
+holes, a new one has up to 200, and there are up to 12 gears.
 
 It isn't proved that it always gives an answer. Overflow is checked at run time, and test/largest.sh
 runs the largest numbers that are accepted.
