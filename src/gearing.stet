@@ -158,7 +158,7 @@ type Search {
   job: Job,
   sizes: List<Gear>,   // Each size of gear that's owned, once.
   rings: List<Ring>,   // The owned rings, smallest first.
-  factors: List<Int>,  // On those, one of these divides the top of an exact train's counted turns.
+  factors: List<Int>,  // One of these divides `counted_turns().part` if an owned ring is exact.
 }
   claim every gear in @head.gears { @sizes.has(gear) }
   claim every ring: Ring { @rings.has(ring) == @head.has_ring(ring) }
